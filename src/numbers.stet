@@ -1,0 +1,54 @@
+// Reads decimal numbers without going through a float, which could round a forecast down.
+must not panic
+
+const largest = 1_000_000_000_000_000
+
+// Returns a number such as -12.5 or 3e-05 in millionths, rounded away from zero. Returns none if
+// it isn't a number, or is beyond a billion.
+pub fn parse_millionths(text: [u8]) -> Int? {
+  is_negative = text.first() == '-'
+  unsigned = if is_negative or text.first() == '+' { text[1..] } else { text }
+
+  // The number is `digits` times ten to the `scale`, in millionths, and a little more if inexact.
+  var digits = 0, scale = 6, is_inexact = false, has_digit = false, has_point = false
+  for at, byte in unsigned {
+    invariant 0 <= digits < 100 * largest and 6 - at <= scale <= 6 + at
+
+    if byte.is_digit() {
+      has_digit = true
+      if has_point { scale -= 1 }
+      if digits < 10 * largest {
+        digits = digits * 10 + Int(byte - '0')
+      } else {
+        scale += 1
+        if byte != '0' { is_inexact = true }
+      }
+    } else if byte == '.' and not has_point {
+      has_point = true
+    } else if byte is 'e' | 'E' {
+      scale += try i16.of(try unsigned[at + 1..].to_int())
+      break
+    } else {
+      return none
+    }
+  }
+
+  if not has_digit { return none }
+  size = try scaled_up(digits + Int(is_inexact), scale)
+  if is_negative { -size } else { size }
+}
+
+// Multiplies by ten to the `scale`, and rounds up.
+fn scaled_up(digits: Int, scale: Int) -> Int? {
+  require 0 <= digits <= 100 * largest
+  claim if result is some(size) { 0 <= size <= largest }
+
+  var size = digits
+  for _ in scale..0 { size = size.ceil_div(10) }
+  for _ in 0..scale {
+    if size > largest { return none }
+    size *= 10
+  }
+
+  if size > largest { none } else { size }
+}

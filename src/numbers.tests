@@ -1,0 +1,26 @@
+test "the usual ways to write a number" {
+  expect parse_millionths("12") == 12_000_000
+  expect parse_millionths("+12.5") == 12_500_000
+  expect parse_millionths("-.25") == -250_000
+  expect parse_millionths("7.") == 7_000_000
+  expect parse_millionths("3e-05") == 30
+  expect parse_millionths("1.25E+2") == 125_000_000
+  expect parse_millionths("-0.0") == 0
+}
+
+test "no digit is too small to round a number up" {
+  expect parse_millionths("34.000000000000000000000000000") == 34_000_000
+  expect parse_millionths("34.000000000000000000000000001") == 34_000_001
+  expect parse_millionths("1e-300") == 1
+}
+
+test "anything else isn't a number" {
+  expect parse_millionths(each("", "-", ".", "1.2.3", "1e", "e5", "1 ", "0x1", "inf")) is none
+  expect parse_millionths(each("9.999e20", "1000000001", "1e99999")) is none
+}
+
+test "agrees with whole-number arithmetic" (whole: u16, billionths: u32) {
+  fraction = Int(billionths) % 1_000_000_000
+  expected = Int(whole) * 1_000_000 + (fraction + 999) / 1000
+  expect parse_millionths("{whole}.{fraction.zero_pad(9)}") == expected
+}
