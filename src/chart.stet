@@ -1,0 +1,24 @@
+// What the ship has once it's unpacked a message: a coverage, divided into boxes of weather.
+must not panic
+
+import ./coverage { Cell, Coverage, Extent, Minute, Position, is_covered }
+import ./weather { Weather, unknown_weather, wave_decimeters, wind_knots }
+
+pub data WeatherBox { extent: Extent, weather: Weather }
+
+pub data Chart { coverage: Coverage, boxes: List<WeatherBox> }
+
+pub fn Chart.weather_at(self, minute: Minute, position: Position) -> Weather {
+  // Outside the coverage there's no number to show.
+  claim if not is_covered(@coverage, minute, position) {
+    wind_knots(result.wind) is none and wave_decimeters(result.wave) is none
+  }
+
+  cell = @coverage.cell_at(minute, position) else return unknown_weather
+  @weather_in(cell)
+}
+
+pub fn Chart.weather_in(self, cell: Cell) -> Weather {
+  found = @boxes.first_where(box => box.extent.has(cell)) else return unknown_weather
+  found.weather
+}

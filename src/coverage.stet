@@ -1,0 +1,100 @@
+// The region and period that a message covers, as a grid of cells. A cell is the space between four
+// neighboring grid points, for one step of time.
+must not panic
+
+// Angles are in seconds of arc, in which the usual grid steps, such as 0.1° and 1/12°, are whole.
+pub const degree = 3600
+pub const full_circle = 360 * degree
+
+pub type Latitude = Int where -90 * degree <= it <= 90 * degree
+pub type Longitude = Int where 0 <= it < full_circle  // east of Greenwich
+pub data Position { latitude: Latitude, longitude: Longitude }
+
+// Times are counted from the start of 1970, in UTC. This is the start of the year 10000.
+pub const last_hour = 70_389_528
+pub type Minute = Int where 0 <= it <= 60 * last_hour
+
+pub type Edge = Int where -90 * degree <= it <= last_hour
+pub type Count = Int where 1 <= it <= last_hour
+pub type Index = Int where 0 <= it <= last_hour
+
+// A line of equal cells, measured in hours or in seconds of arc.
+pub data Axis { start: Edge, step: Count, cells: Count }
+
+pub data Coverage { hours: Axis, latitudes: Axis, longitudes: Axis }
+
+pub data Cell { time: Index, row: Index, column: Index }
+
+// The cells from `low` up to, but not including, `high`.
+pub data Span { low: Index, high: Index }
+
+// A block of cells.
+pub data Extent { times: Span, rows: Span, columns: Span }
+
+pub fn Axis.edge(self, index: Index) -> Int { @start + index * @step }
+pub fn Axis.end(self) -> Int { @edge(@cells) }
+
+// Whether it lies on the Earth and in the calendar, and goes around at most once.
+pub fn Coverage.is_possible(self) -> Bool {
+  0 <= @hours.start
+    and @hours.end() <= last_hour
+    and @latitudes.end() <= 90 * degree
+    and 0 <= @longitudes.start < full_circle
+    and @longitudes.cells * @longitudes.step <= full_circle
+}
+
+pub fn Coverage.extent(self) -> Extent {
+  Extent {
+    times: Span { low: 0, high: @hours.cells },
+    rows: Span { low: 0, high: @latitudes.cells },
+    columns: Span { low: 0, high: @longitudes.cells },
+  }
+}
+
+pub spec fn is_covered(coverage: Coverage, minute: Minute, position: Position) -> Bool {
+  Coverage { hours, latitudes, longitudes } = coverage
+  60 * hours.start <= minute <= 60 * (hours.start + hours.cells * hours.step)
+    and 0 <= position.latitude - latitudes.start <= latitudes.cells * latitudes.step
+    and (position.longitude - longitudes.start).floor_mod(full_circle)
+      <= longitudes.cells * longitudes.step
+}
+
+pub fn Coverage.cell_at(self, minute: Minute, position: Position) -> Cell? {
+  claim (result is not none) == is_covered(self, minute, position)
+
+  // The cell is one that the time and place are in.
+  claim if result is some(cell) {
+    @extent().has(cell)
+      and 60 * @hours.edge(cell.time) <= minute <= 60 * @hours.edge(cell.time + 1)
+      and @latitudes.edge(cell.row) <= position.latitude <= @latitudes.edge(cell.row + 1)
+      and cell.column * @longitudes.step
+        <= (position.longitude - @longitudes.start).floor_mod(full_circle)
+        <= (cell.column + 1) * @longitudes.step
+  }
+
+  eastward = (position.longitude - @longitudes.start).floor_mod(full_circle)
+  Cell {
+    time: try index_at(minute - 60 * @hours.start, 60 * @hours.step, @hours.cells),
+    row: try index_at(position.latitude - @latitudes.start, @latitudes.step, @latitudes.cells),
+    column: try index_at(eastward, @longitudes.step, @longitudes.cells),
+  }
+}
+
+// The far edge of the last cell belongs to it, so that the last grid point is covered.
+fn index_at(offset: Int, step: Int, cells: Count) -> Index? {
+  require 1 <= step <= 60 * last_hour
+  claim (result is not none) == (0 <= offset <= cells * step)
+  claim if result is some(index) {
+    index < cells and index * step <= offset <= (index + 1) * step
+  }
+
+  if offset < 0 or offset > cells * step { return none }
+  min(offset / step, cells - 1)
+}
+
+pub fn Span.length(self) -> Int { @high - @low }
+pub fn Span.has(self, index: Int) -> Bool { @low <= index < @high }
+
+pub fn Extent.has(self, cell: Cell) -> Bool {
+  @times.has(cell.time) and @rows.has(cell.row) and @columns.has(cell.column)
+}
