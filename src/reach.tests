@@ -1,0 +1,96 @@
+import random
+import ./coverage { degree }
+
+// Ten days of the whole Earth, in cells of 2° and 3 hours, from hour 1000.
+const globe = Coverage {
+  hours: Axis { start: 1000, step: 3, cells: 80 },
+  latitudes: Axis { start: -90 * degree, step: 2 * degree, cells: 90 },
+  longitudes: Axis { start: 0, step: 2 * degree, cells: 180 },
+}
+
+fn at(latitude: Int, longitude: Int) -> Position {
+  Position { latitude: latitude * degree, longitude: (longitude * degree).floor_mod(full_circle) }
+}
+
+fn voyage_by(waypoints: [Position], slowest: F64, fastest: F64, corridor: F64) -> Voyage {
+  legs = List.filled_by(waypoints.size - 1, i => {
+    Leg.between(waypoints[i], waypoints[i + 1]) else panic("they're opposite")
+  })
+
+  Voyage { origin: waypoints[0], legs, departure: 60 * 1000, slowest, fastest, corridor }
+}
+
+fn reach_of(voyage: Voyage) -> Reach { find(voyage, globe) else panic("it's within the forecast") }
+
+fn Reach.has(self, hours_out: Int, position: Position) -> Bool {
+  cell = @coverage.cell_at(60 * (1000 + hours_out), position) else return false
+  @is_reachable[@coverage.offset_of(cell)]
+}
+
+test "the reachable stretch moves along the route, and lengthens" {
+  reach = reach_of(voyage_by([at(1, -21), at(1, 21)], 10.0, 15.0, 0.0))
+
+  // After 100 hours, the ship has run from 1,000 to 1,500 miles, so it's between 4.3°W and 4°E.
+  expect reach.has(100, at(1, each(-4, 0, 3)))
+  expect not reach.has(100, each(at(1, -9), at(1, 7), at(5, 0)))
+  expect reach.coverage.longitudes == Axis { start: 338 * degree, step: 2 * degree, cells: 22 }
+}
+
+test "the coverage ends when the slowest ship arrives, and a faster one waits in port" {
+  reach = reach_of(voyage_by([at(1, 1), at(11, 1)], 12.0, 20.0, 0.0))
+  expect reach.coverage.hours == Axis { start: 1000, step: 3, cells: 17 }
+  expect reach.has(each(30, 40, 50), at(11, 1))
+}
+
+test "a ship that may stop could be anywhere behind the fastest" {
+  reach = reach_of(voyage_by([at(1, 1), at(11, 1)], 0.0, 20.0, 0.0))
+  expect reach.has(240, at(each(1, 5, 11), 1))
+}
+
+test "the corridor widens the reach, but no faster than the ship can sail" {
+  reach = reach_of(voyage_by([at(1, 1), at(1, 41)], 10.0, 15.0, 300.0))
+  expect reach.has(100, at(5, 21))
+  expect not reach.has(1, at(5, 1))
+}
+
+test "a route that doubles back doesn't make its start reachable meanwhile" {
+  reach = reach_of(voyage_by([at(1, 1), at(21, 1), at(1, 1)], 12.0, 12.0, 0.0))
+  expect reach.has(each(0, 200), at(1, 1))
+  expect not reach.has(100, at(1, 1))
+}
+
+test "a voyage that's before, after or beside the forecast has no reach" {
+  voyage = voyage_by([at(1, 1), at(11, 1)], 12.0, 20.0, 0.0)
+  expect find(Voyage { ..voyage, departure: 60 * each(900, 1241) }, globe) is none
+  elsewhere = Axis { start: 100 * degree, step: 2 * degree, cells: 10 }
+  expect find(voyage, Coverage { ..globe, longitudes: elsewhere }) is none
+}
+
+test "a ship that sails at changing speeds, and strays, is always in a reachable cell" (
+  seed: u32,
+  waypoints: [Position; 3],
+  corridor: u8,
+) {
+  if [0, 1].any(i => Leg.between(waypoints[i], waypoints[i + 1]) is none) { return }
+  voyage = voyage_by(waypoints, 20.0, 60.0, F64(corridor))
+  reach = reach_of(voyage)
+  var rng = random.new(seed), run = 0.0
+  for hour in 0..=240 {
+    [first, second] = voyage.legs else panic("there are two legs")
+    if run > first.miles + second.miles { break }
+    on_route = if run < first.miles {
+      first.position_after(run)
+    } else {
+      second.position_after(run - first.miles)
+    }
+
+    expect reach.has(hour, on_route)
+
+    // It strays north or south, by no more than the time that it has to spare.
+    spare = min(60.0 * F64(hour) - run, F64(corridor))
+    north = ((2.0 * rng.float() - 1.0) * spare * 60.0).to_int() else panic("it's finite")
+    latitude = (on_route.latitude + north).clamp(-90 * degree, 90 * degree)
+    expect reach.has(hour, Position { ..on_route, latitude })
+    run += 20.0 + 40.0 * rng.float()
+  }
+}
