@@ -1,0 +1,90 @@
+// Reads a CSV file a line at a time, finding its columns by name, and checks what's in its cells.
+import csv
+import time
+import ./coverage { Minute, Position, degree, full_circle }
+import ./numbers { parse_millionths }
+
+const million = 1_000_000
+
+// A mistake in what the user gave, in words for that user.
+pub data BadInput { problem: Text }
+
+pub unique type Sheet { reader: csv.LineReader, names: List<Text>, columns: List<Size>, line: Int }
+
+// The file has to have these columns, in any order. Others are ignored.
+pub fn Sheet.new(take names: List<Text>) -> Sheet {
+  Sheet { reader: csv.named_line_reader(','), names, columns: [], line: 0 }
+}
+
+// Returns true if the line was a row, whose cells can then be read.
+pub fn Sheet.add_line(edit self, line: [u8]) -> Bool {
+  @line += 1
+  match @reader.add_line(line) {
+    :row => {}
+    :need_input if @reader.is_mid_row() => fail @mistake("a quote isn't closed")
+    :need_input => return false
+    :invalid(kind) => fail @mistake("{kind.message()}")
+  }
+
+  for name in @names[@columns.size..] {
+    column = @reader.names.find_where(heading => heading.trim() == name)
+      else fail BadInput { problem: "there's no column named {name}" }
+    @columns.push(column)
+  }
+
+  true
+}
+
+// Here and below, `column` is a position in the names that were given to `new`.
+pub fn Sheet.cell(self, column: Size) -> [u8] { @reader.row[@columns[column]].trim() }
+
+pub fn Sheet.is_missing(self, column: Size) -> Bool {
+  cell = @cell(column)
+  cell.is_empty() or cell.equals_no_case_ascii("nan") or cell == "NA".bytes
+}
+
+pub fn Sheet.millionths(self, column: Size, least: Int, most: Int) -> Int {
+  claim if succeeds { least * million <= result <= most * million }
+
+  if parse_millionths(@cell(column)) is some(number)
+      and least * million <= number <= most * million {
+    return number
+  }
+
+  fail @mistake("{@names[column]} must be a number from {least} to {most}")
+}
+
+// The longitude is in the column after the latitude.
+pub fn Sheet.position(self, column: Size) -> Position {
+  latitude = nearest_arcsecond(@millionths(column, -90, 90))
+  longitude = nearest_arcsecond(@millionths(column + 1, -180, 360))
+  Position { latitude, longitude: longitude.floor_mod(full_circle) }
+}
+
+fn nearest_arcsecond(millionths: Int) -> Int {
+  (millionths * degree + million / 2).floor_div(million)
+}
+
+pub fn Sheet.minute(self, column: Size) -> Minute {
+  parse_minute(@cell(column)) else fail @mistake("{@names[column]} must be {time_example}")
+}
+
+pub fn Sheet.mistake(self, problem: Str) -> BadInput {
+  BadInput { problem: "line {@line}: {problem}" }
+}
+
+pub const time_example = "a time since 1970 in whole minutes, such as 2027-01-07T06:00Z"
+
+// Reads RFC 3339, or a time in UTC that leaves out the seconds or the Z, or has a space for the T.
+pub fn parse_minute(text: [u8]) -> Minute? {
+  moment = try (time.parse(text) else parse_utc(text))
+  if moment.micros() % 60_000_000 != 0 { return none }
+  Minute.of(moment.seconds() / 60)
+}
+
+fn parse_utc(text: [u8]) -> Moment? {
+  if text.get(10) is not some('T' | ' ') { return none }
+  clock = text[11..]
+  date = try time.Date.parse(text[..10])
+  date.at(try time.TimeOfDay.parse(clock.strip_suffix("Z") else clock))
+}
