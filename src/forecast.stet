@@ -1,0 +1,122 @@
+// Reads a forecast's rows, and finds the grid that they lie on.
+import ./coverage { Axis, Coverage, full_circle, shortest_arc }
+import ./sheet { BadInput, Sheet }
+import ./weather { Weather, land, nearest_compass_point, unknown, wave_level, wind_level }
+
+// The weather at one grid point. There may be tens of millions, so the fields are narrow.
+pub data Sample { hour: i32, latitude: i32, longitude: i32, weather: Weather }
+
+// `hours` lists the times that have samples, in order.
+pub data Forecast { samples: List<Sample>, hours: List<Int>, coverage: Coverage }
+
+table Column | heading: Str {
+  time       | "time"
+  latitude   | "lat"
+  longitude  | "lon"
+  wind       | "wind_kt"
+  from       | "wind_from"
+  wave       | "wave_m"
+}
+
+// Reads the rows of one file.
+pub unique type SampleReader { sheet: Sheet, last_time: List<u8>, last_hour: i32? }
+
+pub fn SampleReader.new() -> SampleReader {
+  sheet = Sheet(Column.all.map(column => "{column.heading}"))
+  SampleReader { sheet, last_time: [], last_hour: none }
+}
+
+// Returns none for the header or a blank line.
+pub fn SampleReader.read(edit self, line: [u8]) -> Sample? {
+  if not @sheet.add_line(line) { return none }
+  hour = @hour()
+  position = @sheet.position(Int(Column.latitude))
+  Sample {
+    hour,
+    latitude: i32(position.latitude),
+    longitude: i32(position.longitude),
+    weather: weather_in(@sheet),
+  }
+}
+
+// Most rows have the same time as the one before, so it isn't parsed again.
+fn SampleReader.hour(edit self) -> i32 {
+  text = @sheet.cell(Int(Column.time))
+  if @last_hour is some(hour) and text == @last_time { return hour }
+  minute = @sheet.minute(Int(Column.time))
+  if minute % 60 != 0 { fail @sheet.mistake("a forecast's time must be on the hour") }
+  @last_time.clear()
+  @last_time.extend(text)
+  @last_hour = i32(minute / 60)
+  i32(minute / 60)
+}
+
+fn weather_in(sheet: Sheet) -> Weather {
+  wave = if sheet.is_missing(Int(Column.wave)) {
+    unknown
+  } else if sheet.cell(Int(Column.wave)) == "land".bytes {
+    land
+  } else {
+    wave_level(sheet.millionths(Int(Column.wave), 0, 40))
+  }
+
+  if sheet.is_missing(Int(Column.wind)) { return Weather { wind: unknown, wave, from: 0 } }
+  Weather {
+    wind: wind_level(sheet.millionths(Int(Column.wind), 0, 300)),
+    wave,
+    from: nearest_compass_point(sheet.millionths(Int(Column.from), 0, 360)),
+  }
+}
+
+// Points that aren't evenly spaced only fit a very fine grid, which would be nearly empty.
+const most_points_per_sample = 100
+
+pub fn Forecast.of(take samples: List<Sample>) -> Forecast {
+  hours = distinct_values(samples, sample => sample.hour)
+  latitudes = distinct_values(samples, sample => sample.latitude)
+  longitudes = distinct_values(samples, sample => sample.longitude)
+  if hours.size < 2 or latitudes.size < 2 or longitudes.size < 2 {
+    fail BadInput { problem: "the forecast needs at least two times, latitudes and longitudes" }
+  }
+
+  coverage = Coverage {
+    hours: axis_through(hours),
+    latitudes: axis_through(latitudes),
+    longitudes: axis_around(longitudes),
+  }
+
+  map_cells = coverage.latitudes.cells * coverage.longitudes.cells
+  if map_cells > most_points_per_sample * samples.size / coverage.hours.cells {
+    fail BadInput { problem: "the forecast's rows don't lie on one evenly spaced grid" }
+  }
+
+  Forecast { samples, hours, coverage }
+}
+
+fn distinct_values(samples: [Sample], value_of: fn(Sample) -> i32) -> List<Int> {
+  var values = Set<Int>(), previous: i32? = none
+  for sample in samples {
+    if value_of(sample) != previous { values.add(value_of(sample)) }
+    previous = value_of(sample)
+  }
+
+  values.keys().sorted()
+}
+
+// Returns the coarsest axis that has an edge at each of these sorted values.
+fn axis_through(values: [Int]) -> Axis {
+  var step = 0
+  for value in values { step = step.gcd(value - values[0]) }
+  Axis { start: values[0], step, cells: (values[values.size - 1] - values[0]) / step }
+}
+
+// A forecast that goes all the way around also has a cell from its last longitude to its first.
+fn axis_around(longitudes: [Int]) -> Axis {
+  (west, _) = shortest_arc(longitudes, full_circle)
+  axis = axis_through(longitudes.map(east => west + (east - west).floor_mod(full_circle)).sorted())
+  if (axis.cells + 1) * axis.step == full_circle {
+    Axis { ..axis, cells: axis.cells + 1 }
+  } else {
+    axis
+  }
+}

@@ -1,0 +1,63 @@
+import ./coverage { degree }
+
+fn read_row(row: Str) -> Sample? {
+  var reader = SampleReader.new()
+  _ = reader.read("time,lat,lon,wind_kt,wind_from,wave_m")
+  reader.read(row)
+}
+
+fn weather_of(cells: Str) -> Weather? { read_row("1970-01-01T03:00Z,0,0,{cells}")?.weather }
+
+fn coverage_of(hours: [i32], latitudes: [i32], longitudes: [i32]) -> Coverage {
+  var samples = List<Sample>()
+  for hour in hours {
+    for latitude in latitudes {
+      for east in longitudes {
+        longitude = i32((Int(east) * degree).floor_mod(full_circle))
+        samples.push(Sample { hour, latitude, longitude, weather: weather.unknown_weather })
+      }
+    }
+  }
+
+  Forecast.of(samples).coverage
+}
+
+test "a row's wind and waves are rounded up" {
+  weather = Weather { wind: 18, wave: 21, from: 12 }
+  expect read_row("1970-01-02T03:00Z,1,2,34.1,268,4.01")
+    == Sample { hour: 27, latitude: 3600, longitude: 7200, weather }
+}
+
+test "a missing number is unknown, and land is not" {
+  missing = each("", "NaN", "nan", "NA")
+  expect weather_of("{missing},{missing},1") == Weather { wind: unknown, wave: 5, from: 0 }
+  expect weather_of("10,90,{missing}") == Weather { wind: 5, wave: unknown, from: 4 }
+  expect weather_of("10,90,land") == Weather { wind: 5, wave: land, from: 4 }
+}
+
+test "a code for missing data is refused, and so is a time off the hour" {
+  expect weather_of(
+    each("-999,0,1", "9999,0,1", "10,0,-1", "10,0,9.999e20", "10,,1")
+  ) fails BadInput { .. }
+  expect read_row(each("1970-01-01T03:30Z,0,0,1,1,1", ",0,0,1,1,1")) fails BadInput { .. }
+}
+
+test "the grid is found from rows in any order, with uneven times" {
+  expect coverage_of([12, 0, 3, 6], [900, -900, 0], [-175, 175, 180]) == Coverage {
+    hours: Axis { start: 0, step: 3, cells: 4 },
+    latitudes: Axis { start: -900, step: 900, cells: 2 },
+    longitudes: Axis { start: 175 * degree, step: 5 * degree, cells: 2 },
+  }
+}
+
+test "a grid may cross Greenwich, or go all the way around" {
+  expect coverage_of([0, 1], [0, 1], [-10, 0, 10]).longitudes
+    == Axis { start: 350 * degree, step: 10 * degree, cells: 2 }
+  expect coverage_of([0, 1], [0, 1], [-180, -90, 0, 90, 180]).longitudes
+    == Axis { start: 0, step: 90 * degree, cells: 4 }
+}
+
+test "rows that make no cells, or no even grid, are refused" {
+  expect coverage_of([0], [0, 900], [0, 1]) fails BadInput { .. }
+  expect coverage_of([0, 3], [0, 900, 1801], [0, 1]) fails BadInput { .. }
+}
