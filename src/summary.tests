@@ -1,0 +1,37 @@
+import ./coverage { Axis, Coverage }
+
+const breeze = Weather { wind: 5, wave: 5, from: 2 }
+const gale = Weather { wind: 20, wave: 30, from: 12 }
+
+fn summary_of(cells: [Weather], is_reachable: [Bool]) -> Summary {
+  one = Axis { start: 0, step: 1, cells: 1 }
+  coverage = Coverage { hours: one, latitudes: one, longitudes: Axis { ..one, cells: cells.size } }
+  grid = Grid { coverage, cells: copy cells }
+  Survey(grid, is_reachable).summarize(coverage.extent())
+}
+
+test "a box is bounded by all its cells, and takes its direction from the reachable ones" {
+  expect summary_of([breeze, gale], [true, false]).weather() == Weather { ..gale, from: 2 }
+  expect summary_of([breeze, gale], [false, false]).weather() == gale
+}
+
+test "winds either side of north average to north" {
+  cells = [Weather { ..gale, from: 15 }, Weather { ..gale, from: 0 }, Weather { ..gale, from: 1 }]
+  expect summary_of(cells, [true; 3]).weather().from == 0
+}
+
+test "only an exact box has no waste" (a: Weather, b: Weather, is_reachable: [Bool; 2]) {
+  has_one_direction = a.from == b.from or a.wind == 0 or a.wind == unknown
+  is_exact = a.wind == b.wind and a.wave == b.wave and has_one_direction
+  expect (summary_of([a, b], is_reachable).waste() == (0, 0)) == is_exact
+}
+
+test "two knots too many matter more in a gale" {
+  in_gale = summary_of([gale, Weather { ..gale, wind: 21 }], [true; 2]).waste()
+  in_breeze = summary_of([breeze, Weather { ..breeze, wind: 6 }], [true; 2]).waste()
+  expect in_gale > in_breeze
+}
+
+test "the ship can't be on land" {
+  expect summary_of([Weather { ..breeze, wave: land }, gale], [true; 2]).waste().0 == 0
+}
