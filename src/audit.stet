@@ -1,0 +1,36 @@
+// The check that a message has to pass before it's sent. It unpacks the message as the ship will,
+// so the splitter and the encoder needn't be trusted.
+import ./chart { Chart, WeatherBox }
+import ./coverage { Cell }
+import ./grid { Grid }
+
+// At every time and place in the grid, the chart shows at least its wind and its waves.
+pub spec fn never_understates(chart: Chart, grid: Grid) -> Bool {
+  chart.coverage == grid.coverage and every cell: Cell {
+    if grid.coverage.extent().has(cell) { chart.weather_in(cell).bounds(grid.at(cell)) }
+  }
+}
+
+pub fn is_safe(chart: Chart, grid: Grid) -> Bool {
+  claim if result { never_understates(chart, grid) }
+
+  chart.coverage == grid.coverage and chart.boxes.all(box => bounds_its_cells(box, grid))
+}
+
+fn bounds_its_cells(box: WeatherBox, grid: Grid) -> Bool {
+  claim if result {
+    every cell: Cell {
+      if box.extent.has(cell) { box.weather.bounds(grid.at(cell)) }
+    }
+  }
+
+  for time in box.extent.times.low..box.extent.times.high {
+    for row in box.extent.rows.low..box.extent.rows.high {
+      for column in box.extent.columns.low..box.extent.columns.high {
+        if not box.weather.bounds(grid.at(Cell { time, row, column })) { return false }
+      }
+    }
+  }
+
+  true
+}

@@ -1,0 +1,46 @@
+// Fits as many boxes as it can into a message of a given size.
+import ./audit { is_safe, never_understates }
+import ./decoder { decode }
+import ./encoder { encode }
+import ./grid { Grid }
+import ./splitter { Splitter }
+import ./summary { Survey }
+
+// Not even a message with one box fits.
+pub data LimitTooSmall { least_bytes: Size }
+
+pub fn pack(grid: Grid, is_reachable: [Bool], max_bytes: Size) -> List<u8> fails LimitTooSmall {
+  claim if succeeds { result.size <= max_bytes }
+  claim if succeeds { never_understates(decode(result), grid) }
+
+  bytes = fullest_message(grid, is_reachable, max_bytes)
+  chart = decode(bytes) catch _ { panic("a message that was just packed can be unpacked") }
+  if not is_safe(chart, grid) { panic("every box bounds its cells") }
+  bytes
+}
+
+// What a split costs depends on all the others, so the only way to know a size is to encode. The
+// number of splits doubles until it's too many, and then the gap is halved.
+fn fullest_message(grid: Grid, is_reachable: [Bool], max_bytes: Size) -> List<u8> {
+  claim if succeeds { result.size <= max_bytes }
+
+  survey = Survey(grid, is_reachable)
+  var splitter = Splitter(survey)
+  var best = encode(grid.coverage, splitter.tree)
+  if best.size > max_bytes { fail LimitTooSmall { least_bytes: best.size } }
+
+  var fitting = 0, too_many: Int? = none
+  loop {
+    wanted = if too_many is some(limit) { (fitting + limit) / 2 } else { 2 * fitting + 1 }
+    while splitter.tree.size / 2 < wanted and splitter.split_next(survey) {}
+    splits = min(wanted, splitter.tree.size / 2)
+    if splits == fitting { return best }
+    bytes = encode(grid.coverage, splitter.tree[..2 * splits + 1])
+    if bytes.size <= max_bytes {
+      best = bytes
+      fitting = splits
+    } else {
+      too_many = splits
+    }
+  }
+}
