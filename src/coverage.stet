@@ -1,5 +1,6 @@
 // The region and period that a message covers, as a grid of cells. A cell is the space between four
 // neighboring grid points, for one step of time.
+must not panic
 
 // Angles are in seconds of arc, in which the usual grid steps, such as 0.1° and 1/12°, are whole.
 pub const degree = 3600
@@ -50,13 +51,6 @@ pub fn Coverage.extent(self) -> Extent {
   }
 }
 
-pub fn Coverage.cell_count(self) -> Size { @latitudes.cells * @longitudes.cells * @hours.cells }
-
-// Returns a cell's place in a list of them all, which is ordered by time, then row, then column.
-pub fn Coverage.offset_of(self, cell: Cell) -> Int {
-  (cell.time * @latitudes.cells + cell.row) * @longitudes.cells + cell.column
-}
-
 pub spec fn is_covered(coverage: Coverage, minute: Minute, position: Position) -> Bool {
   Coverage { hours, latitudes, longitudes } = coverage
   60 * hours.start <= minute <= 60 * (hours.start + hours.cells * hours.step)
@@ -103,19 +97,4 @@ pub fn Span.has(self, index: Int) -> Bool { @low <= index < @high }
 
 pub fn Extent.has(self, cell: Cell) -> Bool {
   @times.has(cell.time) and @rows.has(cell.row) and @columns.has(cell.column)
-}
-
-// Returns the ends of the shortest arc that has all these places on a circle. They have to be
-// sorted. If the arc passes zero, its second end is beyond `period`.
-pub fn shortest_arc(places: [Int], period: Int) -> (Int, Int) {
-  require not places.is_empty()
-
-  var first = places[0], last = places[places.size - 1]
-  for at in 1..places.size {
-    if places[at - 1] + period - places[at] < last - first {
-      (first, last) = (places[at], places[at - 1] + period)
-    }
-  }
-
-  (first, last)
 }

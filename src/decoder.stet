@@ -15,6 +15,8 @@ pub table Refusal | text: Str {
 }
 
 pub fn decode(bytes: [u8]) -> Chart fails Refusal {
+  claim never panics
+
   // Nothing is unpacked from a message whose checksum is wrong.
   claim if succeeds {
     bytes.size >= 4 and bytes.be32(bytes.size - 4) == checksum(bytes[..bytes.size - 4])

@@ -1,5 +1,6 @@
 // Reads a forecast's rows, and finds the grid that they lie on.
-import ./coverage { Axis, Coverage, full_circle, shortest_arc }
+import ./coverage { Axis, Coverage, full_circle }
+import ./layout
 import ./sheet { BadInput, Sheet }
 import ./weather { Weather, land, nearest_compass_point, unknown, wave_level, wind_level }
 
@@ -85,8 +86,7 @@ pub fn Forecast.of(take samples: List<Sample>) -> Forecast {
     longitudes: axis_around(longitudes),
   }
 
-  map_cells = coverage.latitudes.cells * coverage.longitudes.cells
-  if map_cells > most_points_per_sample * samples.size / coverage.hours.cells {
+  if layout.map_size(coverage) > most_points_per_sample * samples.size / coverage.hours.cells {
     fail BadInput { problem: "the forecast's rows don't lie on one evenly spaced grid" }
   }
 
@@ -112,7 +112,7 @@ fn axis_through(values: [Int]) -> Axis {
 
 // A forecast that goes all the way around also has a cell from its last longitude to its first.
 fn axis_around(longitudes: [Int]) -> Axis {
-  (west, _) = shortest_arc(longitudes, full_circle)
+  (west, _) = layout.shortest_arc(longitudes, full_circle)
   axis = axis_through(longitudes.map(east => west + (east - west).floor_mod(full_circle)).sorted())
   if (axis.cells + 1) * axis.step == full_circle {
     Axis { ..axis, cells: axis.cells + 1 }

@@ -2,12 +2,13 @@
 // bounds whatever could be interpolated between them.
 import ./coverage { Cell, Coverage, full_circle }
 import ./forecast { Forecast }
+import ./layout
 import ./weather { Weather, unknown, unknown_weather }
 
-// `cells` is in the order of `Coverage.offset_of`.
+// `cells` is in the order of `layout.offset_of`.
 pub data Grid { coverage: Coverage, cells: List<Weather> }
 
-pub fn Grid.at(self, cell: Cell) -> Weather { @cells[@coverage.offset_of(cell)] }
+pub fn Grid.at(self, cell: Cell) -> Weather { @cells[layout.offset_of(@coverage, cell)] }
 
 // The coverage has to be a part of the forecast's. Between two forecast times that are more than
 // `max_gap` hours apart, the weather is unknown.
@@ -18,11 +19,11 @@ pub fn Grid.of(forecast: Forecast, coverage: Coverage, max_gap: Int) -> Grid {
   layers = point_layers(forecast, coverage, hours)
 
   var cells = List<Weather>(), before = 0
-  cells.reserve(coverage.cell_count())
+  cells.reserve(layout.cell_count(coverage))
   for time in 0..coverage.hours.cells {
     if hours[before + 1] <= coverage.hours.edge(time) { before += 1 }
     if hours[before + 1] - hours[before] > max_gap {
-      cells.grow_by(coverage.latitudes.cells * coverage.longitudes.cells, unknown_weather)
+      cells.grow_by(layout.map_size(coverage), unknown_weather)
     } else {
       add_cells(edit cells, layers[before], layers[before + 1], coverage.longitudes.cells + 1)
     }

@@ -1,6 +1,7 @@
 import random
 import ./chart { Chart }
 import ./coverage { Axis, Cell, Coverage }
+import ./layout
 import ./weather { Weather, land, unknown }
 
 type Side = Int where 1 <= it <= 6
@@ -10,7 +11,7 @@ fn random_grid(seed: Int, sides: [Side; 3]) -> (Grid, List<Bool>) {
   axes = sides.map(cells => Axis { start: 0, step: 1, cells })
   coverage = Coverage { hours: axes[0], latitudes: axes[1], longitudes: axes[2] }
   var rng = random.new(seed), cells = List<Weather>(), is_reachable = List<Bool>()
-  for _ in 0..coverage.cell_count() {
+  for _ in 0..layout.cell_count(coverage) {
     wind = if rng.below(30) == 0 { unknown } else { u8(1 + rng.below(150)) }
     wave = [land, unknown].get(rng.below(30)) else u8(rng.below(201))
     cells.push(Weather { wind, wave, from: if wind == unknown { 0 } else { u8(rng.below(16)) } })

@@ -1,5 +1,6 @@
 // Works out which cells the ship could be in at each step of time.
-import ./coverage { Axis, Cell, Coverage, Index, Minute, Position, Span, full_circle, shortest_arc }
+import ./coverage { Axis, Cell, Coverage, Index, Minute, Position, Span, full_circle }
+import ./layout
 import ./sphere { Leg, Radius, miles_between, point_at, point_of }
 
 // The speeds are in knots made good along the route, and the corridor is how many miles the ship
@@ -13,7 +14,7 @@ pub data Voyage {
   corridor: F64,
 } where 0.0 <= slowest <= fastest and fastest > 0.0 and corridor >= 0.0
 
-// `is_reachable` has an item for each cell of the coverage, in the order of `Coverage.offset_of`.
+// `is_reachable` has an item for each cell of the coverage, in the order of `layout.offset_of`.
 pub data Reach { coverage: Coverage, is_reachable: List<Bool> }
 
 // The times at which the ship could be in one cell of the map.
@@ -34,12 +35,12 @@ pub fn find(voyage: Voyage, forecast: Coverage) -> Reach? {
     longitudes: Axis { ..longitudes, start: longitudes.start % full_circle },
   }
 
-  var is_reachable = List.filled(coverage.cell_count(), false)
+  var is_reachable = List.filled(layout.cell_count(coverage), false)
   for visit in visits {
     row = visit.row - rows.low
     column = (visit.column - columns.low).floor_mod(forecast.longitudes.cells)
     for time in visit.times.low..visit.times.high {
-      is_reachable[coverage.offset_of(Cell { time: time - times.low, row, column })] = true
+      is_reachable[layout.offset_of(coverage, Cell { time: time - times.low, row, column })] = true
     }
   }
 
@@ -121,7 +122,7 @@ fn enclosing_columns(visits: [Visit], longitudes: Axis) -> Span {
   }
 
   columns = Set.of(visits.map(visit => Int(visit.column))).keys().sorted()
-  (first, last) = shortest_arc(columns, longitudes.cells)
+  (first, last) = layout.shortest_arc(columns, longitudes.cells)
   Span { low: first, high: last + 1 }
 }
 

@@ -24,7 +24,7 @@ fn reach_of(voyage: Voyage) -> Reach { find(voyage, globe) else panic("it's with
 
 fn Reach.has(self, hours_out: Int, position: Position) -> Bool {
   cell = @coverage.cell_at(60 * (1000 + hours_out), position) else return false
-  @is_reachable[@coverage.offset_of(cell)]
+  @is_reachable[layout.offset_of(@coverage, cell)]
 }
 
 test "the reachable stretch moves along the route, and lengthens" {

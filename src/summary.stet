@@ -1,6 +1,7 @@
 // Sums up the cells of a box, to give its weather and a measure of how much that overstates them.
 import ./coverage { Cell, Extent }
 import ./grid { Grid }
+import ./layout
 import ./weather { CompassPoint, Level, Weather, compass_points, land, unknown }
 
 // How much a box overstates its reachable cells, and then the others. Since these compare in that
@@ -17,9 +18,8 @@ const weight_per_time = 1 << 16
 pub fn Survey.new(grid: Grid, is_reachable: [Bool]) -> Survey {
   require is_reachable.size == grid.cells.size
 
-  map_size = grid.coverage.latitudes.cells * grid.coverage.longitudes.cells
-  weights =
-    is_reachable.chunks(map_size).map(map => weight_per_time / (map.count(flag => flag) + 1) + 1)
+  maps = is_reachable.chunks(layout.map_size(grid.coverage))
+  weights = maps.map(map => weight_per_time / (map.count(flag => flag) + 1) + 1)
   Survey { grid, is_reachable, weights }
 }
 
@@ -85,7 +85,7 @@ pub fn Survey.summarize(self, extent: Extent) -> Summary {
   var summary = Summary {}
   for time in extent.times.low..extent.times.high {
     for row in extent.rows.low..extent.rows.high {
-      start = @grid.coverage.offset_of(Cell { time, row, column: extent.columns.low })
+      start = layout.offset_of(@grid.coverage, Cell { time, row, column: extent.columns.low })
       end = start + extent.columns.length()
       summary.add_row(@grid.cells[start..end], @is_reachable[start..end], @weights[time])
     }
