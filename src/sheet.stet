@@ -9,6 +9,8 @@ const million = 1_000_000
 // A mistake in what the user gave, in words for that user.
 pub data BadInput { problem: Text }
 
+pub fn BadInput.in_file(self, name: Str) -> BadInput { BadInput { problem: "{name}: {@problem}" } }
+
 pub unique type Sheet { reader: csv.LineReader, names: List<Text>, columns: List<Size>, line: Int }
 
 // The file has to have these columns, in any order. Others are ignored.
@@ -19,7 +21,7 @@ pub fn Sheet.new(take names: List<Text>) -> Sheet {
 // Returns true if the line was a row, whose cells can then be read.
 pub fn Sheet.add_line(edit self, line: [u8]) -> Bool {
   @line += 1
-  match @reader.add_line(line) {
+  match @reader.add_line(line.strip_suffix("\r") else line) {
     :row => {}
     :need_input if @reader.is_mid_row() => fail @mistake("a quote isn't closed")
     :need_input => return false

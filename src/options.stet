@@ -1,0 +1,46 @@
+// The command line. The comments on cases and fields are its help.
+import cli
+import ./coverage { Minute }
+import ./sheet { parse_minute, time_example }
+import ./words
+
+// Squeezes wind and wave forecasts into one small message for a ship, and reads it on board.
+pub type Command =
+  | pack(forecasts: Files, PackOptions)  // make a message from forecast CSV files
+
+pub Command is cli.Cli
+
+pub data PackOptions {
+  route: cli.File,  // a CSV file of waypoints, with the columns lat and lon
+  depart: Time,  // when the ship is at the first waypoint, as in 2027-01-07T06:00Z
+  slowest: NotNegative,  // the lowest speed that it may make good along the route
+  fastest: Positive,  // the highest
+  corridor: NotNegative = 60.0,  // how far it may stray from the route
+  max_gap: Hours = 6,  // forecast times further apart than this have unknown weather between them
+  max_bytes: Size,  // the most that the message may take
+  out: cli.File,  // where to save the message
+} where slowest <= fastest, "--slowest is above --fastest"
+
+pub PackOptions is cli.Cli {
+  depart as "--depart TIME",
+  slowest as "--slowest KNOTS",
+  fastest as "--fastest KNOTS",
+  corridor as "--corridor MILES",
+  max_gap as "--max-gap HOURS"
+}
+
+pub type Files = List<cli.File> where it.size > 0
+pub type NotNegative = F64 where it.is_finite() and it >= 0.0, "can't be negative"
+pub type Positive = F64 where it.is_finite() and it > 0.0, "must be above 0"
+pub type Hours = Int where 1 <= it <= coverage.last_hour
+
+pub data Time { minute: Minute }
+
+pub Time is Shown {
+  fn text(self) -> Text { words.time_text(@minute) }
+}
+
+pub Time is FromText {
+  misfit = "must be {time_example}"
+  fn read(text: Str) -> Time? { Time { minute: try parse_minute(text) } }
+}

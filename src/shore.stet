@@ -1,0 +1,63 @@
+// The shore's half: the `pack` command.
+import cli
+import io
+import ./decoder { decode }
+import ./forecast { Forecast, Sample, SampleReader }
+import ./grid { Grid }
+import ./options { Files, PackOptions }
+import ./packer
+import ./reach { Voyage }
+import ./route { Route }
+import ./sheet { BadInput }
+import ./words
+
+pub fn pack(files: Files, options: PackOptions) {
+  out = options.out.path()
+  for input in files + [options.route] {
+    if io.is_same_file(input.path(), out) {
+      fail BadInput { problem: "--out is one of the inputs" }
+    }
+  }
+
+  route = Route.parse(io.read(options.route.path())) catch BadInput(e) {
+    fail e.in_file(options.route.text())
+  }
+
+  voyage = Voyage {
+    origin: route.origin,
+    legs: route.legs,
+    departure: options.depart.minute,
+    slowest: options.slowest,
+    fastest: options.fastest,
+    corridor: options.corridor,
+  }
+
+  forecast = read_forecast(files)
+  found = reach.find(voyage, forecast.coverage) else fail BadInput {
+    problem: "the voyage is outside the forecast. {words.coverage_text(forecast.coverage)}",
+  }
+
+  grid = Grid.of(forecast, found.coverage, options.max_gap)
+  bytes = packer.pack(grid, found.is_reachable, options.max_bytes) catch e {
+    fail BadInput { problem: "--max-bytes is too small: one box takes {e.least_bytes} bytes" }
+  }
+
+  io.save(out, bytes)
+  chart = decode(bytes) catch _ { panic("the message has been audited") }
+  Console.print("Packed {chart.boxes.size.with_noun("box", "boxes")} into {bytes.size} bytes.")
+  Console.print(words.coverage_text(chart.coverage))
+}
+
+fn read_forecast(files: [cli.File]) -> Forecast {
+  var samples = List<Sample>()
+  for file in files {
+    var reader = SampleReader.new()
+    io.reader(file.path()).each_line(line => {
+      if reader.read(line) is some(sample) { samples.push(sample) }
+    }) catch BadInput(e) {
+      fail e.in_file(file.text())
+    }
+  }
+
+  Forecast.of(samples)
+}

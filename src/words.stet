@@ -1,0 +1,31 @@
+// How times, places and weather are written for people.
+import time
+import ./coverage { Coverage, degree, full_circle }
+
+pub fn time_text(minute: Int) -> Text {
+  moment = Moment.from_seconds(60 * minute)
+  clock = time.time_of_day(moment)
+  "{time.date(moment)}T{clock.hour.zero_pad(2)}:{clock.minute.zero_pad(2)}Z"
+}
+
+pub fn latitude_text(latitude: Int) -> Text { angle_text(latitude, "N", "S") }
+
+pub fn longitude_text(longitude: Int) -> Text {
+  east = longitude.floor_mod(full_circle)
+  angle_text(if east > full_circle / 2 { east - full_circle } else { east }, "E", "W")
+}
+
+fn angle_text(angle: Int, positive: Str, negative: Str) -> Text {
+  "{(F64(angle.abs()) / F64(degree)).to_fixed(2)}{if angle < 0 { negative } else { positive }}"
+}
+
+pub fn coverage_text(coverage: Coverage) -> Text {
+  Coverage { hours, latitudes, longitudes } = coverage
+  "Covers {time_text(60 * hours.start)} to {time_text(60 * hours.end())}, "
+    + "{latitude_text(latitudes.start)} to {latitude_text(latitudes.end())}, "
+    + "{longitude_text(longitudes.start)} east to {longitude_text(longitudes.end())}."
+}
+
+expect time_text(24 * 60 + 5) == "1970-01-02T00:05Z"
+expect latitude_text(-45_900) == "12.75S"
+expect longitude_text(190 * degree) == "170.00W" and longitude_text(370 * degree) == "10.00E"
