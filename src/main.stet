@@ -4,11 +4,14 @@ import io
 import system
 import ./options { Command }
 import ./sheet { BadInput }
+import ./ship
 import ./shore
 
 fn run(command: Command) {
   match command {
     :pack(forecasts, options) => shore.pack(forecasts, options)
+    :show(message, track, options) => ship.show(message, track, options)
+    :boxes(message) => ship.list_boxes(message)
   }
 }
 

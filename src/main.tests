@@ -86,3 +86,80 @@ test "pack refuses impossible options, and won't overwrite an input" with scenar
 test "whatever fails, a message is saved whole or not at all" with scenarios {
   with_tool(() => check_all_or_nothing(pack))
 }
+
+const covers = "Covers 2027-01-07T00:00Z to 2027-01-07T12:00Z, 0.00N to 1.00N, 0.00E east to 4.00E."
+
+fn with_message(scene: fn()) {
+  with_tool(() => {
+    expect run_command(pack).exit_code == 0
+    scene()
+  })
+}
+
+test "show prints the weather along a route at a given speed" with scenarios {
+  expected = """
+    {covers}
+    time                  lat      lon  from  max wind  max waves
+    2027-01-07T00:00Z   0.00N    0.00E    NE     10 kt      1.0 m
+    2027-01-07T06:00Z   0.00N    1.80E    NE     10 kt      1.0 m
+    2027-01-07T06:40Z   0.00N    2.00E     W     42 kt      6.2 m
+    2027-01-07T10:00Z   0.00N    3.00E     W     42 kt    unknown
+    2027-01-07T12:00Z   0.00N    3.60E     W     42 kt    unknown
+    2027-01-07T12:01Z   0.00N    3.60E     -   unknown    unknown
+    2027-01-07T13:20Z   0.00N    4.00E     -   unknown    unknown
+
+    """
+  with_message(() => {
+    expect run_command("show message route.csv --depart 2027-01-07T00:00Z --speed 18")
+      == CommandResult { stdout: expected }
+  })
+}
+
+test "show follows a track that has its own times" with scenarios {
+  expected = """
+    {covers}
+    time                  lat      lon  from  max wind  max waves
+    2027-01-07T01:00Z   1.50N    1.00E     -   unknown    unknown
+    2027-01-07T03:00Z   1.00N    1.00E    NE     10 kt      1.0 m
+    2027-01-07T04:00Z   0.75N    1.00E    NE     10 kt      1.0 m
+    2027-01-07T05:00Z   0.50N    1.00E    NE     10 kt      1.0 m
+
+    """
+  with_message(() => {
+    write_file("track.csv", "time,lat,lon\n2027-01-07T01:00Z,1.5,1\n2027-01-07T05:00Z,0.5,1\n")
+    expect run_command("show message track.csv --every 3") == CommandResult { stdout: expected }
+  })
+}
+
+test "show needs times from the track or from its options" with scenarios {
+  with_message(() => {
+    expect run_command("show message route.csv")
+      == refusal(1, "route.csv: there's no column named time")
+    expect run_command("show message route.csv --speed 12").exit_code == 2
+  })
+}
+
+test "boxes prints each box" with scenarios {
+  expected = """
+    {covers}
+    start              end                 south   north     west     east  from  max wind  max waves
+    2027-01-07T00:00Z  2027-01-07T12:00Z   0.00N   1.00N    0.00E    2.00E    NE     10 kt      1.0 m
+    2027-01-07T00:00Z  2027-01-07T12:00Z   0.00N   1.00N    2.00E    3.00E     W     42 kt      6.2 m
+    2027-01-07T00:00Z  2027-01-07T12:00Z   0.00N   1.00N    3.00E    4.00E     W     42 kt    unknown
+
+    """
+  with_message(() => {
+    expect run_command("boxes message") == CommandResult { stdout: expected }
+  })
+}
+
+test "a message that was cut short shows no weather" with scenarios {
+  problem = "message: the message is damaged or incomplete, or isn't in this version's format"
+  with_message(() => {
+    bytes = read_file_bytes("message") else panic("it was just packed")
+    write_file("message", bytes[..bytes.size - 1])
+    expect run_command("boxes message") == refusal(1, problem)
+    expect run_command("show message route.csv --depart 2027-01-07T00:00Z --speed 18")
+      == refusal(1, problem)
+  })
+}

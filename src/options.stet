@@ -6,7 +6,9 @@ import ./words
 
 // Squeezes wind and wave forecasts into one small message for a ship, and reads it on board.
 pub type Command =
-  | pack(forecasts: Files, PackOptions)  // make a message from forecast CSV files
+  | pack(forecasts: Files, PackOptions)                    // make a message from forecast CSV files
+  | show(message: cli.File, track: cli.File, ShowOptions)  // print the weather along a track
+  | boxes(message: cli.File)                               // print every box in a message
 
 pub Command is cli.Cli
 
@@ -27,6 +29,16 @@ pub PackOptions is cli.Cli {
   fastest as "--fastest KNOTS",
   corridor as "--corridor MILES",
   max_gap as "--max-gap HOURS"
+}
+
+pub data ShowOptions {
+  depart: Time?,        // when to leave the first waypoint, for a track with no time column
+  speed: Positive?,     // how fast to sail from there
+  interval: Hours = 6,  // how often to print a line while the weather stays the same
+} where (depart is none) == (speed is none), "--depart and --speed go together"
+
+pub ShowOptions is cli.Cli {
+  depart as "--depart TIME", speed as "--speed KNOTS", interval as "--every HOURS"
 }
 
 pub type Files = List<cli.File> where it.size > 0

@@ -1,6 +1,7 @@
 // How times, places and weather are written for people.
 import time
 import ./coverage { Coverage, degree, full_circle }
+import ./weather { Weather, compass_name, unknown_weather, wave_decimeters, wind_knots }
 
 pub fn time_text(minute: Int) -> Text {
   moment = Moment.from_seconds(60 * minute)
@@ -26,6 +27,30 @@ pub fn coverage_text(coverage: Coverage) -> Text {
     + "{longitude_text(longitudes.start)} east to {longitude_text(longitudes.end())}."
 }
 
+pub const weather_headings = "  from  max wind  max waves"
+
+pub fn weather_columns(weather: Weather) -> Text {
+  (from, wind) = match wind_knots(weather.wind) {
+    none => ("-", "unknown")
+    some(0) => ("-", "0 kt")
+    some(knots) => (compass_name(weather.from), "{knots} kt")
+  }
+
+  waves = if wave_decimeters(weather.wave) is some(tenths) {
+    "{tenths / 10}.{tenths % 10} m"
+  } else {
+    "unknown"
+  }
+
+  from.pad_start(6) + wind.pad_start(10) + waves.pad_start(11)
+}
+
+expect weather_columns(Weather { wind: 17, wave: 21, from: 11 }) == "   WSW     34 kt      4.2 m"
+
+expect weather_columns(Weather { wind: 0, wave: weather.land, from: 4 })
+  == "     -      0 kt    unknown"
+
+expect weather_columns(unknown_weather) == "     -   unknown    unknown"
 expect time_text(24 * 60 + 5) == "1970-01-02T00:05Z"
 expect latitude_text(-45_900) == "12.75S"
 expect longitude_text(190 * degree) == "170.00W" and longitude_text(370 * degree) == "10.00E"
