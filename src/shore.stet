@@ -6,6 +6,7 @@ import ./forecast { Forecast, Sample, SampleReader }
 import ./grid { Grid }
 import ./options { Files, PackOptions }
 import ./packer
+import ./quality { Quality }
 import ./reach { Voyage }
 import ./route { Route }
 import ./sheet { BadInput }
@@ -46,6 +47,7 @@ pub fn pack(files: Files, options: PackOptions) {
   chart = decode(bytes) catch _ { panic("the message has been audited") }
   Console.print("Packed {chart.boxes.size.with_noun("box", "boxes")} into {bytes.size} bytes.")
   Console.print(words.coverage_text(chart.coverage))
+  Console.print(Quality.of(chart, grid, found.is_reachable).report())
 }
 
 fn read_forecast(files: [cli.File]) -> Forecast {
