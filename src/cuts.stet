@@ -6,7 +6,7 @@ import ./coverage { Extent, Span }
 pub type Dimension = times | rows | columns
 
 // A span is cut where two of its slices meet. It has this many, unless it has fewer cells.
-pub const max_slices = 4
+pub const max_slices = 8
 
 // `place` is 0 for a cut after the first slice, 1 for one after the second, and so on.
 pub data Cut { dimension: Dimension, place: Place }

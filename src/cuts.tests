@@ -3,11 +3,11 @@ fn with_rows(low: Int, high: Int) -> Extent {
   Extent { times: one, rows: Span { low, high }, columns: one }
 }
 
-test "a long span is cut at a quarter, a half or three quarters" {
-  place = each(0..3)
-  at = [12, 15, 17][place]
-  expect Cut { dimension: :rows, place }.parts(with_rows(10, 20))
-    == (with_rows(10, at), with_rows(at, 20))
+test "a long span is cut at any of its eighths" {
+  place = each(0..7)
+  at = [12, 15, 17, 20, 22, 25, 27][place]
+  expect Cut { dimension: :rows, place }.parts(with_rows(10, 30))
+    == (with_rows(10, at), with_rows(at, 30))
 }
 
 test "a short span is cut between any two cells" {

@@ -1,7 +1,7 @@
 // Grows the tree of boxes, one split at a time. It always splits the box that overstates the
 // weather most, so that any start of the tree is a good use of its bytes.
 import ./coverage { Extent }
-import ./cuts { Cut, Dimension, slice_count, slices }
+import ./cuts { Cut, Dimension, slice_count, slices, span_of }
 import ./encoder { Node, Split }
 import ./summary { Summary, Survey, Waste }
 
@@ -42,6 +42,10 @@ pub fn Splitter.split_next(edit self, survey: Survey) -> Bool {
 
 type Proposal { cut: Cut, first: Summary, second: Summary, score: F64 }
 
+// Often no one cut helps much, as when a storm lies across both parts of each. Shaving off a sliver
+// may then score best, though halving the box does more for later cuts. So an even cut is favored.
+const evenness_discount = 0.3
+
 fn best_cut(survey: Survey, extent: Extent, waste: Waste) -> Proposal {
   var best: Proposal? = none
   for dimension in Dimension.all {
@@ -51,17 +55,26 @@ fn best_cut(survey: Survey, extent: Extent, waste: Waste) -> Proposal {
     for place in 0..count - 1 {
       first = Summary.of_all(summaries[..=place])
       second = Summary.of_all(summaries[place + 1..])
-      left = if waste.0 > 0 {
-        first.waste().0 + second.waste().0
-      } else {
-        first.waste().1 + second.waste().1
-      }
-
-      score = F64(left)
+      cut = Cut { dimension, place }
+      left = waste_left(waste, first.waste(), second.waste())
+      score = F64(left) * (1.0 - evenness_discount * evenness(cut, extent))
       if best is some(other) and other.score <= score { continue }
-      best = Proposal { cut: Cut { dimension, place }, first, second, score }
+      best = Proposal { cut, first, second, score }
     }
   }
 
   best else panic("a box of one cell is exact")
+}
+
+// The cells that are out of reach only count once the reachable ones are exact.
+fn waste_left(whole: Waste, first: Waste, second: Waste) -> Int {
+  if whole.0 > 0 { first.0 + second.0 } else { first.1 + second.1 }
+}
+
+// Returns the thickness of the thinner part, as a share of the box's longest side.
+fn evenness(cut: Cut, extent: Extent) -> F64 {
+  (first, second) = cut.parts(extent)
+  thinner = min(span_of(first, cut.dimension).length(), span_of(second, cut.dimension).length())
+  longest = max(extent.times.length(), max(extent.rows.length(), extent.columns.length()))
+  F64(thinner) / F64(longest)
 }

@@ -37,3 +37,11 @@ test "weather that's the same everywhere is never split" {
   var splitter = Splitter(survey)
   expect not splitter.split_next(survey)
 }
+
+test "when no cut helps at once, the box is halved" {
+  grid = row_of([9, 1, 1, 1, 1, 1, 1, 9])
+  survey = Survey(grid, [true; 8])
+  var splitter = Splitter(survey)
+  expect splitter.split_next(survey)
+  expect splitter.tree[1..].map(node => node.extent.columns.length()) == [4, 4]
+}
