@@ -5,7 +5,34 @@ const largest = 1_000_000_000_000_000
 
 // Returns a number such as -12.5 or 3e-05 in millionths, rounded away from zero. Returns none if
 // it isn't a number, or is beyond a billion.
-pub fn parse_millionths(text: [u8]) -> Int? {
+pub inline fn parse_millionths(text: [u8]) -> Int? { parse_short(text) else parse_any(text) }
+
+// The millionths that a digit stands for, by how many places it is after the point.
+const place_values: [u32; 7] = [1_000_000, 100_000, 10_000, 1000, 100, 10, 1]
+
+// A forecast has tens of millions of numbers, nearly all like -12.25. This reads those, and
+// returns none for the rest.
+inline fn parse_short(text: [u8]) -> Int? {
+  is_negative = text.first() == '-'
+  unsigned = if is_negative { text[1..] } else { text }
+  if unsigned.size > 8 or not (try unsigned.first()).is_digit() { return none }
+
+  var digits = u32(0), places: Int? = none
+  for at, byte in unsigned {
+    if byte.is_digit() {
+      digits = digits *% 10 +% u32(byte - '0')  // Eight digits can't wrap.
+    } else if byte == '.' and places is none {
+      places = unsigned.size - at - 1
+    } else {
+      return none
+    }
+  }
+
+  size = Int(digits) * Int(try place_values.get(places else 0))
+  if is_negative { -size } else { size }
+}
+
+fn parse_any(text: [u8]) -> Int? {
   is_negative = text.first() == '-'
   unsigned = if is_negative or text.first() == '+' { text[1..] } else { text }
 

@@ -24,3 +24,10 @@ test "agrees with whole-number arithmetic" (whole: u16, billionths: u32) {
   expected = Int(whole) * 1_000_000 + (fraction + 999) / 1000
   expect parse_millionths("{whole}.{fraction.zero_pad(9)}") == expected
 }
+
+test "the quick way agrees with the general one" (picks: List<u8>) {
+  text = picks.first_items(10).map(pick => "0159.-e".bytes[pick % 7])
+  expect parse_millionths(text) == parse_any(text)
+}
+
+expect parse_short("99999999") == 99_999_999_000_000 and parse_short("-1.000001") == -1_000_001
