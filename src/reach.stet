@@ -63,7 +63,7 @@ fn find_visits(voyage: Voyage, forecast: Coverage) -> List<Visit> {
           // Straying from the route takes time too, which matters near the start.
           least_miles = max(miles_before + first, miles_between(origin, center) - cell_radius)
           if times_to_run(voyage, least_miles, miles_before + last, hours) is some(times) {
-            visits.push(Visit { row, column, times })
+            add_visit(edit visits, Visit { row, column, times })
           }
         }
 
@@ -73,6 +73,18 @@ fn find_visits(voyage: Voyage, forecast: Coverage) -> List<Visit> {
   }
 
   visits
+}
+
+// Many short legs can pass one cell, so visits that overlap are joined, to save memory and time.
+fn add_visit(edit visits: List<Visit>, visit: Visit) {
+  if edit visits.last() is some(last) and (last.row, last.column) == (visit.row, visit.column) {
+    if last.times.low <= visit.times.low <= last.times.high {
+      last.times.high = max(last.times.high, visit.times.high)
+      return
+    }
+  }
+
+  visits.push(visit)
 }
 
 fn middle(axis: Axis, index: Index) -> F64 { F64(axis.edge(index)) + F64(axis.step) / 2.0 }

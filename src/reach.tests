@@ -94,3 +94,9 @@ test "a ship that sails at changing speeds, and strays, is always in a reachable
     run += 20.0 + 40.0 * rng.float()
   }
 }
+
+test "a leg reaches the same cells when it's cut into many" {
+  whole = reach_of(voyage_by([at(0, 0), at(0, 40)], 10.0, 15.0, 200.0))
+  pieces = reach_of(voyage_by(List.filled_by(41, east => at(0, east)), 10.0, 15.0, 200.0))
+  expect pieces == whole
+}
