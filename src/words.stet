@@ -1,6 +1,6 @@
 // How times, places and weather are written for people.
 import time
-import ./coverage { Coverage, degree, full_circle }
+import ./coverage { Axis, Coverage, degree, full_circle }
 import ./weather { Weather, compass_name, unknown_weather, wave_decimeters, wind_knots }
 
 pub fn time_text(minute: Int) -> Text {
@@ -24,7 +24,12 @@ pub fn coverage_text(coverage: Coverage) -> Text {
   Coverage { hours, latitudes, longitudes } = coverage
   "Covers {time_text(60 * hours.start)} to {time_text(60 * hours.end())}, "
     + "{latitude_text(latitudes.start)} to {latitude_text(latitudes.end())}, "
-    + "{longitude_text(longitudes.start)} east to {longitude_text(longitudes.end())}."
+    + "{longitudes_text(longitudes)}."
+}
+
+fn longitudes_text(axis: Axis) -> Text {
+  if axis.end() - axis.start == full_circle { return "all longitudes" }
+  "{longitude_text(axis.start)} east to {longitude_text(axis.end())}"
 }
 
 pub const weather_headings = "  from  max wind  max waves"
@@ -54,3 +59,4 @@ expect weather_columns(unknown_weather) == "     -   unknown    unknown"
 expect time_text(24 * 60 + 5) == "1970-01-02T00:05Z"
 expect latitude_text(-45_900) == "12.75S"
 expect longitude_text(190 * degree) == "170.00W" and longitude_text(370 * degree) == "10.00E"
+expect longitudes_text(Axis { start: degree, step: degree, cells: 360 }) == "all longitudes"
