@@ -4,7 +4,7 @@ import ./chart { Chart, WeatherBox }
 import ./coverage { Cell }
 import ./grid { Grid }
 
-// At every time and place in the grid, the chart shows at least its wind and its waves.
+// In every cell of the grid, the chart shows at least its wind and its waves.
 pub spec fn never_understates(chart: Chart, grid: Grid) -> Bool {
   chart.coverage == grid.coverage and every cell: Cell {
     if grid.coverage.extent().has(cell) { chart.weather_in(cell).bounds(grid.at(cell)) }

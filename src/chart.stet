@@ -14,6 +14,8 @@ pub fn Chart.weather_at(self, minute: Minute, position: Position) -> Weather {
     wind_knots(result.wind) is none and wave_decimeters(result.wave) is none
   }
 
+  claim if @coverage.cell_at(minute, position) is some(within) { result == @weather_in(within) }
+
   cell = @coverage.cell_at(minute, position) else return unknown_weather
   @weather_in(cell)
 }

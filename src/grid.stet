@@ -7,6 +7,7 @@ import ./weather { Weather, unknown, unknown_weather }
 
 // `cells` is in the order of `layout.offset_of`.
 pub data Grid { coverage: Coverage, cells: List<Weather> }
+  where cells.size == layout.cell_count(coverage)
 
 pub fn Grid.at(self, cell: Cell) -> Weather { @cells[layout.offset_of(@coverage, cell)] }
 

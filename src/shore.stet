@@ -13,6 +13,14 @@ import ./sheet { BadInput }
 import ./words
 
 pub fn pack(files: Files, options: PackOptions) {
+  // What's saved is the audited message, and it's within the limit that the operator gave.
+  claim before io.save(_, saved) { saved.size <= options.max_bytes }
+  claim before io.save(_, saved) {
+    any packer.pack(_, _, _) returned packed { packed == saved }
+  }
+
+  claim never uses files except [files.read, io.save]
+
   out = options.out.path()
   for input in files + [options.route] {
     if io.is_same_file(input.path(), out) {
