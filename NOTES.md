@@ -21,3 +21,28 @@
 5. Every place where the ship could be, at any hour and at any speed in the range, counts as
    reachable.
 6. Detail goes to where the ship could be before anywhere else, and to storms before fair weather.
+
+## Other rules
+- The speeds are made good along the route. The ship could be anywhere within the corridor of the
+  stretch between the slowest and the fastest run, if the fastest could get there from the start.
+- A ship that arrives early waits at the last waypoint until the slowest would arrive. With
+  `--slowest 0`, that's the end of the forecast.
+- For a ship that's under way, the route starts at its last known position, and `--depart` is the
+  time of that position.
+- A message covers the smallest block of latitude, longitude and time that has every reachable cell
+  of the forecast. A voyage that's wholly outside the forecast is refused.
+- A cell that's all land isn't reachable, and the waves of a box that's all land are shown as
+  unknown.
+- One unknown cell makes its whole box unknown, for wind or for waves.
+- Bytes that are left once the reachable cells are exact go to the other cells. A message stops
+  short of its limit when every cell is exact.
+- A box's direction is one of 16 compass points, and fits its reachable cells if it has any.
+- Forecast times are on the hour, from 1970 on, and may be unevenly spaced. Between two that are
+  more than `--max-gap` hours apart (6 by default), the weather is unknown.
+- Where several rows give the same point and time, the highest number counts, and a blank adds
+  nothing. So wind and waves can come from different files, if they're on the same grid and times.
+- Wind above 300 knots, waves above 40 m and negative values are refused, since they're likely to be
+  codes for missing data. A wind speed needs a direction.
+- Positions are rounded to a second of arc. A forecast whose rows fill less than about a hundredth
+  of their grid is refused as unevenly spaced.
+- `pack` won't save over one of its inputs, and leaves an earlier message alone if it fails.
