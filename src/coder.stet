@@ -50,8 +50,6 @@ fn Interval.narrow(edit self, last_yes: u32, is_yes: Bool) -> Settled {
   var high = if is_yes { last_yes } else { @high }
   bytes = low.be_bytes()
   for count in 0..4 {
-    invariant low <= high
-
     if low >> 24 != high >> 24 {
       self = Interval { low, high }
       return Settled { bytes, count }

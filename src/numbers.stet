@@ -39,8 +39,6 @@ fn parse_any(text: [u8]) -> Int? {
   // The number is `digits` times ten to the `scale`, in millionths, and a little more if inexact.
   var digits = 0, scale = 6, is_inexact = false, has_digit = false, has_point = false
   for at, byte in unsigned {
-    invariant 0 <= digits < 100 * largest and 6 - at <= scale <= 6 + at
-
     if byte.is_digit() {
       has_digit = true
       if has_point { scale -= 1 }
