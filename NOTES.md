@@ -45,4 +45,7 @@
   codes for missing data. A wind speed needs a direction.
 - Positions are rounded to a second of arc. A forecast whose rows fill less than about a hundredth
   of their grid is refused as unevenly spaced.
+- `show` prints a change in the weather at the first whole minute that the ship is in it. Weather
+  that it enters and leaves between two minutes gets a line too, with the earlier minute and the
+  place where it's entered. So several lines may have the same time.
 - `pack` won't save over one of its inputs, and leaves an earlier message alone if it fails.

@@ -80,6 +80,41 @@ pub fn Coverage.cell_at(self, minute: Minute, position: Position) -> Cell? {
   }
 }
 
+// Whether no edge of a cell lies between two places. They may both be outside the coverage.
+pub fn Coverage.is_undivided(self, a: Position, b: Position) -> Bool {
+  // Every place between them gets the same answer from a lookup.
+  claim if result {
+    every minute: Minute {
+      every place: Position {
+        if is_between(a, place, b) { @cell_at(minute, place) == @cell_at(minute, a) }
+      }
+    }
+  }
+
+  a_east = (a.longitude - @longitudes.start).floor_mod(full_circle)
+  b_east = (b.longitude - @longitudes.start).floor_mod(full_circle)
+  @latitudes.band(a.latitude - @latitudes.start) == @latitudes.band(b.latitude - @latitudes.start)
+    and @longitudes.band(a_east) == @longitudes.band(b_east)
+    and (a_east - b_east).abs() < full_circle / 2
+}
+
+// Whether a place is in the rectangle that has these corners, going the short way around.
+spec fn is_between(a: Position, place: Position, b: Position) -> Bool {
+  (west, east) = if (b.longitude - a.longitude).floor_mod(full_circle) <= full_circle / 2 {
+    (a.longitude, b.longitude)
+  } else {
+    (b.longitude, a.longitude)
+  }
+
+  min(a.latitude, b.latitude) <= place.latitude <= max(a.latitude, b.latitude)
+    and (place.longitude - west).floor_mod(full_circle) <= (east - west).floor_mod(full_circle)
+}
+
+// Numbers the cells, and the outside at each end of them.
+fn Axis.band(self, offset: Int) -> Int {
+  index_at(offset, @step, @cells) else if offset < 0 { -1 } else { @cells }
+}
+
 // The far edge of the last cell belongs to it, so that the last grid point is covered.
 fn index_at(offset: Int, step: Int, cells: Count) -> Index? {
   require 1 <= step <= 60 * last_hour

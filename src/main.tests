@@ -142,6 +142,29 @@ test "show follows a track that has its own times" with scenarios {
   })
 }
 
+test "show prints a storm whose corner the track cuts between two minutes" with scenarios {
+  var forecast = "time,lat,lon,wind_kt,wind_from,wave_m\n"
+  for hour in ["00", "06"] {
+    for point in 0..16 {
+      knots = if (point / 4, point % 4) == (2, 2) { 80 } else { 10 }
+      forecast.add("2027-01-07T{hour}:00Z,{point / 4},{point % 4},{knots},270,1\n")
+    }
+  }
+
+  with_tool(() => {
+    write_file("forecast.csv", forecast)
+    write_file("route.csv", "lat,lon\n0.9,1.102\n1.102,0.9\n")
+    expect run_command(pack).exit_code == 0
+    shown = run_command("show message route.csv --depart 2027-01-07T00:00Z --speed 13.3")
+    expect shown.stdout.lines()[2..] == [
+      "2027-01-07T00:00Z   0.90N    1.10E     W     10 kt      1.0 m",
+      "2027-01-07T00:38Z   1.00N    1.00E     W     80 kt      1.0 m",
+      "2027-01-07T00:39Z   1.00N    1.00E     W     10 kt      1.0 m",
+      "2027-01-07T01:17Z   1.10N    0.90E     W     10 kt      1.0 m",
+    ]
+  })
+}
+
 test "show needs times from the track or from its options" with scenarios {
   with_message(() => {
     expect run_command("show message route.csv")

@@ -63,6 +63,13 @@ pub fn Leg.position_after(self, miles: F64) -> Position {
   position_of(@middle.scale(angle.cos()) + @forward.scale(angle.sin()))
 }
 
+// Returns the miles from the leg's start to where its circle turns from north to south, or back.
+// That may be off either end of the leg, which can't turn anywhere else.
+pub fn Leg.miles_to_turn(self) -> F64? {
+  if @middle.z == 0.0 { return none }
+  @miles / 2.0 + (@forward.z / @middle.z).atan() * miles_per_radian
+}
+
 // Returns the stretch of the leg that's within a radius of a point, in miles from its start. If
 // the radius is a quarter of the way around the Earth or more, it returns the whole leg.
 pub fn Leg.stretch_near(self, point: Point, radius: Radius) -> (F64, F64)? {

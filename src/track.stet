@@ -1,8 +1,9 @@
 // A proposed track, and the weather along it.
 import ./chart { Chart }
-import ./coverage { Minute, Position }
+import ./coverage { Coverage, Minute, Position }
 import ./route { Route }
 import ./sheet { BadInput, Sheet }
+import ./sphere { Leg }
 import ./weather { Weather }
 
 // `arrivals` has the time at which the ship finishes each leg of the route.
@@ -40,35 +41,117 @@ pub fn Track.parse(file: [u8]) -> Track {
 
 fn Track.position_at(self, minute: Minute) -> Position {
   at = @arrivals.partition_point(arrival => arrival < minute)
-  leg = @route.legs[at]
   if at == 0 { return @route.origin }
+  @route.legs[at].position_after(@miles_along(at, minute))
+}
+
+// Returns how much of a leg the ship has sailed by a minute. The leg has to take some time.
+fn Track.miles_along(self, at: Size, minute: Int) -> F64 {
   share = F64(minute - @arrivals[at - 1]) / F64(@arrivals[at] - @arrivals[at - 1])
-  leg.position_after(share * leg.miles)
+  min(share, 1.0) * @route.legs[at].miles
+}
+
+// A place on a leg, and how far along it that is.
+type Mark { miles: F64, position: Position }
+
+fn mark_at(leg: Leg, miles: F64) -> Mark { Mark { miles, position: leg.position_after(miles) } }
+
+// Returns each place where the ship crosses the edge of a cell, from this minute until the next.
+fn Track.crossings(self, coverage: Coverage, minute: Minute) -> List<Position> {
+  var crossings = List<Position>(), position = @position_at(minute)
+  for at in max(@arrivals.partition_point(arrival => arrival < minute), 1)..@arrivals.size {
+    if @arrivals[at - 1] > minute { break }
+    leg = @route.legs[at]
+
+    // Arrivals are rounded to the minute, so a short leg may take no time.
+    (first, last) = if @arrivals[at - 1] == @arrivals[at] {
+      (0.0, leg.miles)
+    } else {
+      (@miles_along(at, minute), @miles_along(at, minute + 1))
+    }
+
+    // At a pole, a leg may begin at another longitude than the last one ended at.
+    var from = mark_at(leg, first)
+    if not coverage.is_undivided(position, from.position) { crossings.push(from.position) }
+    if leg.miles_to_turn() is some(miles) and first < miles < last {
+      turn = mark_at(leg, miles)
+      add_crossings(edit crossings, coverage, leg, from, turn)
+      from = turn
+    }
+
+    to = mark_at(leg, last)
+    add_crossings(edit crossings, coverage, leg, from, to)
+    position = to.position
+  }
+
+  crossings
+}
+
+// About two millimeters, which is far less than the second of arc that positions are rounded to.
+const crossing_precision = 1e-6
+
+// The leg mustn't turn between the marks, so that it stays in the rectangle that they're corners
+// of.
+fn add_crossings(
+  edit crossings: List<Position>,
+  coverage: Coverage,
+  leg: Leg,
+  from: Mark,
+  to: Mark,
+) {
+  if coverage.is_undivided(from.position, to.position) { return }
+  if to.miles - from.miles < crossing_precision {
+    crossings.push(to.position)
+    return
+  }
+
+  halfway = mark_at(leg, (from.miles + to.miles) / 2.0)
+  add_crossings(edit crossings, coverage, leg, from, halfway)
+  add_crossings(edit crossings, coverage, leg, halfway, to)
 }
 
 pub data Reading { minute: Minute, position: Position, weather: Weather }
 
-// Reports the departure, the arrival, every `interval` minutes between them, and each minute at
-// which the weather changes. So a reading holds until the next, and no storm hides between two.
+fn look_up(chart: Chart, minute: Minute, position: Position) -> Reading {
+  Reading { minute, position, weather: chart.weather_at(minute, position) }
+}
+
+// Reports the departure, the arrival, every `interval` minutes between them, and each change in the
+// weather. A change is reported at the next whole minute, or if it's over by then, at the place
+// where it began. So no storm hides between two readings.
 pub fn Track.each_reading(self, chart: Chart, interval: Int, report: fn(Reading)) {
   require interval > 0
 
   departure = @arrivals[0]
   arrival = @arrivals[@arrivals.size - 1]
-  var minute: Int = departure, previous: Weather? = none
-  loop {
-    position = @position_at(minute)
-    weather = chart.weather_at(minute, position)
-    since_regular = (minute - departure) % interval
-    if since_regular == 0 or minute == arrival or weather != previous {
-      report(Reading { minute, position, weather })
-    }
-
-    if minute == arrival { return }
-    previous = weather
-    next_regular = min(minute - since_regular + interval, arrival)
-    minute = min(next_possible_change(chart, minute) else next_regular, next_regular)
+  var reading = look_up(chart, departure, @position_at(departure)), shown: Weather? = none
+  while reading.minute < arrival {
+    since_regular = (reading.minute - departure) % interval
+    if since_regular == 0 or reading.weather != shown { report(reading) }
+    next_regular = min(reading.minute - since_regular + interval, arrival)
+    minute = min(next_possible_change(chart, reading.minute) else next_regular, next_regular)
+    next = look_up(chart, minute, @position_at(minute))
+    var changes = @changes_after(reading, chart)
+    if changes.last()?.weather == next.weather { _ = changes.pop() }
+    for change in changes { report(change) }
+    shown = changes.last()?.weather else reading.weather
+    reading = next
   }
+
+  report(reading)
+  for change in @changes_after(reading, chart) { report(change) }
+}
+
+// Returns the changes in the weather from one whole minute's reading until the next minute.
+fn Track.changes_after(self, reading: Reading, chart: Chart) -> List<Reading> {
+  var changes = List<Reading>(), weather = reading.weather
+  for position in @crossings(chart.coverage, reading.minute) {
+    entered = look_up(chart, reading.minute, position)
+    if entered.weather != weather { changes.push(entered) }
+    weather = entered.weather
+  }
+
+  changes
 }
 
 // Before and after a chart's period, everything is unknown.

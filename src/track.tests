@@ -1,5 +1,7 @@
+import random
 import ./chart { WeatherBox }
-import ./coverage { Axis, Coverage, Extent, Span, degree }
+import ./coverage { Axis, Extent, Span, degree, full_circle }
+import ./sphere { miles_between, point_of }
 import ./weather { unknown }
 
 // Hours 10 to 20 on the equator, from 0°E to 3°E. It's calm, but for a storm from 1°E to 1.1°E.
@@ -64,3 +66,104 @@ test "time can't run backward, or past the calendar" {
 
   expect Track.at_speed(Route.parse("lat,lon\n0,0\n0,2"), 0, 1e-300) fails BadInput { .. }
 }
+
+test "a storm that's crossed between two minutes is reported, in either direction" {
+  (from, to) = each(("0.5", "1.5"), ("1.5", "0.5"))
+  track = Track.parse("time,lat,lon\n1970-01-01T12:00Z,0,{from}\n1970-01-01T12:01Z,0,{to}")
+  expect winds_along(track) == [(720, 1), (720, 30), (721, 1)]
+}
+
+test "a whole coverage that's crossed between two minutes is reported" {
+  track = Track.parse("time,lat,lon\n1970-01-01T12:00Z,0,-1\n1970-01-01T12:01Z,0,4")
+  expect winds_along(track) == [(720, unknown), (720, 1), (720, 30), (720, 1), (721, unknown)]
+}
+
+test "a leg that bends out of the coverage and back within a minute is unknown meanwhile" {
+  var wide = narrow_storm(), winds = List<u8>()
+  wide.coverage.longitudes.step = 20 * degree
+  wide.coverage.longitudes.cells = 1
+  bent = Track.parse("time,lat,lon\n1970-01-01T12:00Z,0.99,1\n1970-01-01T12:01Z,0.99,19")
+  bent.each_reading(wide, 360, reading => winds.push(reading.weather.wind))
+  expect winds == [1, unknown, 1]
+}
+
+test "a leg that's too short to take a minute is still followed" {
+  there = Track.at_speed(Route.parse("lat,lon\n0,0.9995\n0,1.0005"), 600, 15.0)
+  expect winds_along(there) == [(600, 1), (600, 30)]
+  and_back = Track.at_speed(Route.parse("lat,lon\n0,0.9995\n0,1.0005\n0,0.9995\n0,0.9"), 600, 15.0)
+  expect winds_along(and_back) == [(600, 1), (600, 30), (601, 1), (624, 1)]
+}
+
+// Hours 10 to 12, in 4 by 4 cells of a degree. Each cell has a box and a wind of its own.
+fn checkerboard(south: Int, west: Int) -> Chart {
+  coverage = Coverage {
+    hours: Axis { start: 10, step: 1, cells: 2 },
+    latitudes: Axis { start: south * degree, step: degree, cells: 4 },
+    longitudes: Axis { start: west * degree, step: degree, cells: 4 },
+  }
+
+  boxes = List.filled_by(32, at => WeatherBox {
+    extent: Extent {
+      times: one_cell(at / 16),
+      rows: one_cell(at / 4 % 4),
+      columns: one_cell(at % 4),
+    },
+    weather: Weather { wind: u8(at), wave: 1, from: 0 },
+  })
+
+  Chart { coverage, boxes }
+}
+
+fn one_cell(index: Int) -> Span { Span { low: index, high: index + 1 } }
+
+// Sails a random, fast track in and around a checkerboard, and looks at the weather every second.
+fn expect_every_look_reported(seed: Int) {
+  var rng = random.new(seed)
+  (south, west) = [(-2, 358), (60, 178), (-70, 20), (86, 0)][rng.below(4)]
+  chart = checkerboard(south, west)
+  var waypoints = List<Position>(), arrivals: List<Minute> = [[595, 655][rng.below(2)]]
+  for at in 0..5 {
+    latitude = min((south - 1) * degree + rng.below(6 * degree), 90 * degree)
+    longitude = ((west - 1) * degree + rng.below(6 * degree)).floor_mod(full_circle)
+    waypoints.push(Position { latitude, longitude })
+    if at > 0 { arrivals.push(arrivals[at - 1] + 1 + rng.below(5)) }
+  }
+
+  track = Track { route: Route.through(waypoints), arrivals }
+  var readings = List<Reading>()
+  track.each_reading(chart, 360, reading => readings.push(reading))
+
+  var looks = List<Reading>(), reached = 0
+  for at in 1..5 {
+    leg = track.route.legs[at]
+    seconds = 60 * (arrivals[at] - arrivals[at - 1])
+    for second in 0..seconds {
+      minute = arrivals[at - 1] + second / 60
+      position = leg.position_after(leg.miles * F64(second) / F64(seconds))
+      looks.push(Reading { minute, position, weather: chart.weather_at(minute, position) })
+    }
+  }
+
+  // Each look's weather is reported in its turn, and no more than a minute late.
+  for look in looks {
+    while readings.get(reached) is some(reading) and reading.weather != look.weather {
+      reached += 1
+    }
+
+    expect readings.get(reached) is some(reading) and reading.minute <= look.minute + 1
+  }
+
+  // The ship runs up to 9 miles between two looks.
+  for reading in readings[..readings.size - 1] {
+    expect looks.any(
+      look => look.minute == reading.minute
+        and miles_between(point_of(look.position), point_of(reading.position)) < 9.0
+    )
+  }
+}
+
+test "the readings have all the weather that a look every second finds" (seed: u32) {
+  expect_every_look_reported(seed)
+}
+
+test "so do those of a track that has two waypoints at the pole" { expect_every_look_reported(260) }
