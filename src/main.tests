@@ -187,6 +187,17 @@ test "boxes prints each box" with scenarios {
   })
 }
 
+const kept_message: [u8] = embed "kept/seacast-1-atlantic.message"
+const kept_boxes: [u8] = embed "kept/seacast-1-atlantic.txt"
+
+// If the times, places or numbers here change, so has the format. See message.tests.
+test "a message from the first program still means what it did" with scenarios {
+  with_tool(() => {
+    write_file("message", kept_message)
+    expect run_command("boxes message") == CommandResult { stdout: kept_boxes.utf8_lossy() }
+  })
+}
+
 test "a message that was cut short shows no weather" with scenarios {
   problem = "message: the message is damaged or incomplete, or isn't in this version's format"
   with_message(() => {

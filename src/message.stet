@@ -18,7 +18,8 @@ import ./cuts { Dimension, slice_count }
 import ./weather { CompassPoint, Level }
 
 // This isn't sent, but it's in the checksum. Change it whenever the format changes, so that a ship
-// with the old program refuses a message and doesn't misread it.
+// with the old program refuses a message and doesn't misread it. message.tests keeps messages in
+// this format, and fails if they're written or read in another way.
 const format_name = "seacast 1"
 
 // All that both ends learn about a message as they go through it.
