@@ -14,6 +14,7 @@ pub fn Chart.weather_at(self, minute: Minute, position: Position) -> Weather {
     wind_knots(result.wind) is none and wave_decimeters(result.wave) is none
   }
 
+  claim if not is_covered(@coverage, minute, position) { result == unknown_weather }
   claim if @coverage.cell_at(minute, position) is some(within) { result == @weather_in(within) }
 
   cell = @coverage.cell_at(minute, position) else return unknown_weather

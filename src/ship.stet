@@ -2,15 +2,24 @@
 import cli
 import io
 import ./chart { Chart, WeatherBox }
-import ./coverage { Coverage }
+import ./coverage { Coverage, Extent, Minute, Position, is_covered }
 import ./decoder { decode }
 import ./options { ShowOptions }
 import ./route { Route }
 import ./sheet { BadInput }
 import ./track { Reading, Track }
-import ./words { coverage_text, latitude_text, longitude_text, time_text, weather_columns }
+import ./weather { unknown }
+import ./words {
+  coverage_text, latitude_text, longitude_text, shows, shows_unknown, time_text, weather_columns,
+}
 
 pub fn show(message: cli.File, track_file: cli.File, options: ShowOptions) {
+  claim if succeeds { print_readings called }
+  claim before print_readings(shown, _, _) {
+    Console.print.calls.size == 2
+      and any read_chart(file) returned chart { file == message and shown == chart }
+  }
+
   chart = read_chart(message)
   track = read_track(io.read(track_file.path()), options) catch BadInput(e) {
     fail e.in_file(track_file.text())
@@ -18,19 +27,67 @@ pub fn show(message: cli.File, track_file: cli.File, options: ShowOptions) {
 
   Console.print(coverage_text(chart.coverage))
   Console.print("time                  lat      lon{words.weather_headings}")
-  track.each_reading(chart, 60 * options.interval, reading => Console.print(reading_line(reading)))
+  print_readings(chart, track, 60 * options.interval)
+}
+
+fn print_readings(chart: Chart, track: Track, interval: Int) {
+  // Each line has what the lookup gives for that line's time and place.
+  claim before Console.print(line) {
+    any reading_line(reading) returned made {
+      made == line and tells_weather_at(line, chart, reading.minute, reading.position)
+    }
+  }
+
+  track.each_reading(chart, interval, reading => {
+    line = reading_line(reading)
+    prove reading.weather == chart.weather_at(reading.minute, reading.position)
+    prove tells_weather_at(line, chart, reading.minute, reading.position)
+    Console.print(line)
+  })
+}
+
+spec fn tells_weather_at(line: [u8], chart: Chart, minute: Minute, position: Position) -> Bool {
+  line.starts_with(place_columns(minute, position))
+    and shows(line, chart.weather_at(minute, position))
+    and (is_covered(chart.coverage, minute, position) or shows_unknown(line))
 }
 
 pub fn list_boxes(message: cli.File) {
+  claim if succeeds { print_boxes called }
+  claim before print_boxes(shown) {
+    Console.print.calls.size == 2
+      and any read_chart(file) returned chart { file == message and shown == chart }
+  }
+
   chart = read_chart(message)
   Console.print(coverage_text(chart.coverage))
   Console.print(
     "start              end                 south   north     west     east{words.weather_headings}"
   )
-  for box in chart.boxes { Console.print(box_line(chart.coverage, box)) }
+  print_boxes(chart)
+}
+
+fn print_boxes(chart: Chart) {
+  // Each box gets one line, with its own edges and its own weather.
+  claim Console.print.calls.size == chart.boxes.size
+  claim before Console.print(line) {
+    chart.boxes.get(Console.print.calls.size) is some(box)
+      and line.starts_with(extent_columns(chart.coverage, box.extent))
+      and shows(line, box.weather)
+  }
+
+  for at, box in chart.boxes {
+    invariant Console.print.calls.size == at
+
+    Console.print(box_line(chart.coverage, box))
+  }
 }
 
 fn read_chart(message: cli.File) -> Chart {
+  claim if succeeds {
+    any io.read(path, _) returned bytes { path == message.path() and decode(bytes) == result }
+  }
+
   bytes = io.read(message.path())
   decode(bytes) catch refusal {
     fail BadInput { problem: refusal.text }.in_file(message.text())
@@ -46,19 +103,32 @@ fn read_track(file: [u8], options: ShowOptions) -> Track {
 }
 
 fn reading_line(reading: Reading) -> Text {
-  time_text(reading.minute)
-    + latitude_text(reading.position.latitude).pad_start(8)
-    + longitude_text(reading.position.longitude).pad_start(9)
-    + weather_columns(reading.weather)
+  claim result.starts_with(place_columns(reading.minute, reading.position))
+  claim shows(result, reading.weather)
+  claim if reading.weather.wind == unknown and reading.weather.wave == unknown {
+    shows_unknown(result)
+  }
+
+  place_columns(reading.minute, reading.position) + weather_columns(reading.weather)
+}
+
+fn place_columns(minute: Minute, position: Position) -> Text {
+  time_text(minute)
+    + latitude_text(position.latitude).pad_start(8)
+    + longitude_text(position.longitude).pad_start(9)
 }
 
 fn box_line(coverage: Coverage, box: WeatherBox) -> Text {
+  claim result.starts_with(extent_columns(coverage, box.extent)) and shows(result, box.weather)
+
+  extent_columns(coverage, box.extent) + weather_columns(box.weather)
+}
+
+fn extent_columns(coverage: Coverage, extent: Extent) -> Text {
   Coverage { hours, latitudes, longitudes } = coverage
-  extent = box.extent
   "{time_text(60 * hours.edge(extent.times.low))}  {time_text(60 * hours.edge(extent.times.high))}"
     + latitude_text(latitudes.edge(extent.rows.low)).pad_start(8)
     + latitude_text(latitudes.edge(extent.rows.high)).pad_start(8)
     + longitude_text(longitudes.edge(extent.columns.low)).pad_start(9)
     + longitude_text(longitudes.edge(extent.columns.high)).pad_start(9)
-    + weather_columns(box.weather)
 }

@@ -112,6 +112,10 @@ fn add_crossings(
 
 pub data Reading { minute: Minute, position: Position, weather: Weather }
 
+pub spec fn is_read_from(reading: Reading, chart: Chart) -> Bool {
+  reading.weather == chart.weather_at(reading.minute, reading.position)
+}
+
 fn look_up(chart: Chart, minute: Minute, position: Position) -> Reading {
   Reading { minute, position, weather: chart.weather_at(minute, position) }
 }
@@ -126,6 +130,8 @@ pub fn Track.each_reading(self, chart: Chart, interval: Int, report: fn(Reading)
   arrival = @arrivals[@arrivals.size - 1]
   var reading = look_up(chart, departure, @position_at(departure)), shown: Weather? = none
   while reading.minute < arrival {
+    invariant is_read_from(reading, chart)
+
     since_regular = (reading.minute - departure) % interval
     if since_regular == 0 or reading.weather != shown { report(reading) }
     next_regular = min(reading.minute - since_regular + interval, arrival)
@@ -144,6 +150,8 @@ pub fn Track.each_reading(self, chart: Chart, interval: Int, report: fn(Reading)
 
 // Returns the changes in the weather from one whole minute's reading until the next minute.
 fn Track.changes_after(self, reading: Reading, chart: Chart) -> List<Reading> {
+  claim every change in result { is_read_from(change, chart) }
+
   var changes = List<Reading>(), weather = reading.weather
   for position in @crossings(chart.coverage, reading.minute) {
     entered = look_up(chart, reading.minute, position)

@@ -1,7 +1,9 @@
 // How times, places and weather are written for people.
 import time
 import ./coverage { Axis, Coverage, degree, full_circle }
-import ./weather { Weather, compass_name, unknown_weather, wave_decimeters, wind_knots }
+import ./weather {
+  Level, Weather, compass_name, unknown, unknown_weather, wave_decimeters, wind_knots,
+}
 
 pub fn time_text(minute: Int) -> Text {
   moment = Moment.from_seconds(60 * minute)
@@ -34,7 +36,29 @@ fn longitudes_text(axis: Axis) -> Text {
 
 pub const weather_headings = "  from  max wind  max waves"
 
+// Whether a line ends with the columns for this wind and these waves.
+pub spec fn shows(line: [u8], weather: Weather) -> Bool {
+  line.ends_with(
+    wind_words(weather.wind).pad_start(10, ' ') + wave_words(weather.wave).pad_start(11, ' ')
+  )
+}
+
+spec fn wind_words(level: Level) -> [u8] {
+  knots = wind_knots(level) else return "unknown".bytes
+  decimal(knots) + " kt".bytes
+}
+
+spec fn wave_words(level: Level) -> [u8] {
+  tenths = wave_decimeters(level) else return "unknown".bytes
+  decimal(tenths / 10) + ".".bytes + decimal(tenths % 10) + " m".bytes
+}
+
+pub spec fn shows_unknown(line: [u8]) -> Bool { line.ends_with("   unknown    unknown") }
+
 pub fn weather_columns(weather: Weather) -> Text {
+  claim shows(result, weather)
+  claim if weather.wind == unknown and weather.wave == unknown { shows_unknown(result) }
+
   (from, wind) = match wind_knots(weather.wind) {
     none => ("-", "unknown")
     some(0) => ("-", "0 kt")
