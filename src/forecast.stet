@@ -1,8 +1,12 @@
 // Reads a forecast's rows, and finds the grid that they lie on.
 import ./coverage { Axis, Coverage, full_circle }
 import ./layout
-import ./sheet { BadInput, Sheet }
-import ./weather { Weather, land, nearest_compass_point, unknown, wave_level, wind_level }
+import ./numbers { millionths_in }
+import ./sheet { BadInput, Sheet, is_place_in, parse_minute }
+import ./weather {
+  Weather, land, nearest_compass_point, unknown, wave_decimeters, wave_level, wind_knots,
+  wind_level,
+}
 
 // The weather at one grid point. There may be tens of millions, so the fields are narrow.
 pub data Sample { hour: i32, latitude: i32, longitude: i32, weather: Weather }
@@ -21,6 +25,7 @@ table Column | heading: Str {
 
 // Reads the rows of one file.
 pub unique type SampleReader { sheet: Sheet, last_time: List<u8>, last_hour: i32? }
+  claim if @last_hour is some(hour) { is_hour_in(hour, @last_time) }
 
 pub fn SampleReader.new() -> SampleReader {
   sheet = Sheet(Column.all.map(column => "{column.heading}"))
@@ -29,6 +34,19 @@ pub fn SampleReader.new() -> SampleReader {
 
 // Returns none for the header or a blank line.
 pub fn SampleReader.read(edit self, line: [u8]) -> Sample? {
+  // The sample has the row's time and place, and no less than its wind and waves.
+  claim if succeeds and result is some(sample) {
+    is_hour_in(sample.hour, @sheet.cell(Int(Column.time)))
+      and is_place_in(
+        sample.latitude,
+        sample.longitude,
+        @sheet.cell(Int(Column.latitude)),
+        @sheet.cell(Int(Column.longitude)),
+      )
+      and bounds_wind_in(sample.weather, @sheet.cell(Int(Column.wind)))
+      and bounds_waves_in(sample.weather, @sheet.cell(Int(Column.wave)))
+  }
+
   if not @sheet.add_line(line) { return none }
   hour = @hour()
   position = @sheet.position(Int(Column.latitude))
@@ -40,8 +58,29 @@ pub fn SampleReader.read(edit self, line: [u8]) -> Sample? {
   }
 }
 
+spec fn is_hour_in(hour: Int, text: [u8]) -> Bool {
+  parse_minute(text) is some(minute) and minute == 60 * hour
+}
+
+spec fn bounds_wind_in(weather: Weather, text: [u8]) -> Bool {
+  if is_blank(text) { return weather.wind == unknown }
+  wind_knots(weather.wind) is some(knots) and knots * 1_000_000 >= millionths_in(text)
+}
+
+spec fn bounds_waves_in(weather: Weather, text: [u8]) -> Bool {
+  if is_blank(text) { return weather.wave == unknown }
+  if text == "land".bytes { return weather.wave == land }
+  wave_decimeters(weather.wave) is some(tenths) and tenths * 100_000 >= millionths_in(text)
+}
+
+spec fn is_blank(text: [u8]) -> Bool {
+  text.size == 0 or text == "NA".bytes or text.equals_no_case_ascii("nan")
+}
+
 // Most rows have the same time as the one before, so it isn't parsed again.
 fn SampleReader.hour(edit self) -> i32 {
+  claim if succeeds { is_hour_in(result, @sheet.cell(Int(Column.time))) }
+
   text = @sheet.cell(Int(Column.time))
   if @last_hour is some(hour) and text == @last_time { return hour }
   minute = @sheet.minute(Int(Column.time))
@@ -53,6 +92,9 @@ fn SampleReader.hour(edit self) -> i32 {
 }
 
 fn weather_in(sheet: Sheet) -> Weather {
+  claim if succeeds { bounds_wind_in(result, sheet.cell(Int(Column.wind))) }
+  claim if succeeds { bounds_waves_in(result, sheet.cell(Int(Column.wave))) }
+
   wave = if sheet.is_missing(Int(Column.wave)) {
     unknown
   } else if sheet.cell(Int(Column.wave)) == "land".bytes {

@@ -61,3 +61,13 @@ test "rows that make no cells, or no even grid, are refused" {
   expect coverage_of([0], [0, 900], [0, 1]) fails BadInput { .. }
   expect coverage_of([0, 3], [0, 900, 1801], [0, 1]) fails BadInput { .. }
 }
+
+test "columns are found by name, and each row has its own time" {
+  var reader = SampleReader.new()
+  _ = reader.read("wave_m,lon,gust_kt,wind_from,lat,wind_kt,time")
+  weather = Weather { wind: 18, wave: 21, from: 12 }
+  for hour in [i32(3), 3, 6, 3] {
+    expect reader.read("4.01,2,50,268,1,34.1,1970-01-01T0{hour}:00Z")
+      == Sample { hour, latitude: 3600, longitude: 7200, weather }
+  }
+}

@@ -2,7 +2,7 @@
 import csv
 import time
 import ./coverage { Minute, Position, degree, full_circle }
-import ./numbers { parse_millionths }
+import ./numbers { millionths_in, parse_millionths }
 
 const million = 1_000_000
 
@@ -47,6 +47,7 @@ pub fn Sheet.is_missing(self, column: Size) -> Bool {
 
 pub fn Sheet.millionths(self, column: Size, least: Int, most: Int) -> Int {
   claim if succeeds { least * million <= result <= most * million }
+  claim if succeeds { result == millionths_in(@cell(column)) }
 
   if parse_millionths(@cell(column)) is some(number)
       and least * million <= number <= most * million {
@@ -58,9 +59,25 @@ pub fn Sheet.millionths(self, column: Size, least: Int, most: Int) -> Int {
 
 // The longitude is in the column after the latitude.
 pub fn Sheet.position(self, column: Size) -> Position {
+  claim if succeeds {
+    is_place_in(result.latitude, result.longitude, @cell(column), @cell(column + 1))
+  }
+
   latitude = nearest_arcsecond(@millionths(column, -90, 90))
   longitude = nearest_arcsecond(@millionths(column + 1, -180, 360))
   Position { latitude, longitude: longitude.floor_mod(full_circle) }
+}
+
+// Whether these seconds of arc are the nearest to the degrees in these texts.
+pub spec fn is_place_in(latitude: Int, longitude: Int, north: [u8], east: [u8]) -> Bool {
+  is_nearest(latitude, north)
+    and (is_nearest(longitude, east)
+      or is_nearest(longitude - full_circle, east)
+      or is_nearest(longitude + full_circle, east))
+}
+
+spec fn is_nearest(arcseconds: Int, degrees: [u8]) -> Bool {
+  (arcseconds * 1_000_000 - millionths_in(degrees) * 3600).abs() <= 500_000
 }
 
 fn nearest_arcsecond(millionths: Int) -> Int {
