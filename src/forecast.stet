@@ -11,8 +11,39 @@ import ./weather {
 // The weather at one grid point. There may be tens of millions, so the fields are narrow.
 pub data Sample { hour: i32, latitude: i32, longitude: i32, weather: Weather }
 
-// `hours` lists the times that have samples, in order.
-pub data Forecast { samples: List<Sample>, hours: List<Int>, coverage: Coverage }
+pub type Forecast {
+  pub readonly samples: List<Sample>,
+  pub readonly hours: List<Int>,
+  pub readonly coverage: Coverage,
+}
+  // `hours` lists the times that have samples, in order.
+  claim is_rising(@hours)
+  claim every sample in @samples { @hours.has(sample.hour) }
+
+  // Every sample is on the grid's lines, and none falls between them.
+  claim @hours.size >= 2
+    and @hours[0] == @coverage.hours.start
+    and @hours[@hours.size - 1] == @coverage.hours.end()
+  claim every hour in @hours { is_on_line(@coverage.hours, hour) }
+  claim every sample in @samples { is_on_line(@coverage.latitudes, sample.latitude) }
+  claim every sample in @samples { is_on_meridian(@coverage.longitudes, sample.longitude) }
+  claim @coverage.longitudes.cells * @coverage.longitudes.step <= full_circle
+
+pub spec fn is_rising(values: [Int]) -> Bool {
+  every j in 0..values.size {
+    every i in 0..j { values[i] < values[j] }
+  }
+}
+
+pub spec fn is_on_line(axis: Axis, value: Int) -> Bool {
+  (value - axis.start).floor_mod(axis.step) == 0
+}
+
+// Beyond an axis of longitudes, its lines needn't meet up with themselves.
+pub spec fn is_on_meridian(axis: Axis, longitude: Int) -> Bool {
+  eastward = (longitude - axis.start).floor_mod(full_circle)
+  eastward > axis.cells * axis.step or eastward % axis.step == 0
+}
 
 table Column | heading: Str {
   time       | "time"
@@ -115,6 +146,8 @@ fn weather_in(sheet: Sheet) -> Weather {
 const most_points_per_sample = 100
 
 pub fn Forecast.of(take samples: List<Sample>) -> Forecast {
+  claim if succeeds { result.samples == old samples }
+
   hours = distinct_values(samples, sample => sample.hour)
   latitudes = distinct_values(samples, sample => sample.latitude)
   longitudes = distinct_values(samples, sample => sample.longitude)
@@ -136,8 +169,14 @@ pub fn Forecast.of(take samples: List<Sample>) -> Forecast {
 }
 
 fn distinct_values(samples: [Sample], value_of: fn(Sample) -> i32) -> List<Int> {
+  claim is_rising(result)
+  claim every sample in samples { result.has(value_of(sample)) }
+
   var values = Set<Int>(), previous: i32? = none
-  for sample in samples {
+  for at, sample in samples {
+    invariant if previous is some(value) { values.has(value) }
+    invariant every earlier in samples[..at] { values.has(value_of(earlier)) }
+
     if value_of(sample) != previous { values.add(value_of(sample)) }
     previous = value_of(sample)
   }
@@ -147,13 +186,39 @@ fn distinct_values(samples: [Sample], value_of: fn(Sample) -> i32) -> List<Int> 
 
 // Returns the coarsest axis that has an edge at each of these sorted values.
 fn axis_through(values: [Int]) -> Axis {
+  claim result.start == values[0] and result.end() == values[values.size - 1]
+  claim every value in values { is_on_line(result, value) }
+
   var step = 0
-  for value in values { step = step.gcd(value - values[0]) }
+  for at, value in values {
+    invariant step >= 0
+    invariant every earlier in values[..at] { divides(step, earlier - values[0]) }
+
+    finer = step.gcd(value - values[0])
+    prove every earlier in values[..at] { divides(finer, earlier - values[0]) } by {
+      divides_in_turn(finer, step, earlier - values[0])
+    }
+
+    step = finer
+  }
+
   Axis { start: values[0], step, cells: (values[values.size - 1] - values[0]) / step }
+}
+
+spec fn divides(divisor: Int, number: Int) -> Bool {
+  if divisor == 0 { number == 0 } else { number.floor_mod(divisor) == 0 }
+}
+
+proof fn divides_in_turn(a: Int, b: Int, c: Int) {
+  require a >= 0, b >= 0, divides(a, b), divides(b, c)
+  claim divides(a, c)
 }
 
 // A forecast that goes all the way around also has a cell from its last longitude to its first.
 fn axis_around(longitudes: [Int]) -> Axis {
+  claim every longitude in longitudes { is_on_meridian(result, longitude) }
+  claim result.cells * result.step <= full_circle
+
   (west, _) = layout.shortest_arc(longitudes, full_circle)
   axis = axis_through(longitudes.map(east => west + (east - west).floor_mod(full_circle)).sorted())
   if (axis.cells + 1) * axis.step == full_circle {
