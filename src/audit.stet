@@ -1,13 +1,24 @@
 // The check that a message has to pass before it's sent. It unpacks the message as the ship will,
 // so the splitter and the encoder needn't be trusted.
 import ./chart { Chart, WeatherBox }
+import ./corners { bounds_forecast, is_on_grid }
 import ./coverage { Cell }
+import ./forecast { Forecast }
 import ./grid { Grid }
 
 // In every cell of the grid, the chart shows at least its wind and its waves.
 pub spec fn never_understates(chart: Chart, grid: Grid) -> Bool {
   chart.coverage == grid.coverage and every cell: Cell {
     if grid.coverage.extent().has(cell) { chart.weather_in(cell).bounds(grid.at(cell)) }
+  }
+}
+
+// In every cell, the chart shows at least what the forecast's own rows give.
+pub spec fn never_understates_rows(chart: Chart, forecast: Forecast, max_gap: Int) -> Bool {
+  is_on_grid(chart.coverage, forecast) and every cell: Cell {
+    if chart.coverage.extent().has(cell) {
+      bounds_forecast(chart.weather_in(cell), forecast, chart.coverage, cell, max_gap)
+    }
   }
 }
 

@@ -51,6 +51,30 @@ pub fn Coverage.extent(self) -> Extent {
   }
 }
 
+// Whether one coverage is a block of another's cells.
+pub spec fn is_part_of(part: Coverage, whole: Coverage) -> Bool {
+  is_stretch_of(part.hours, whole.hours)
+    and is_stretch_of(part.latitudes, whole.latitudes)
+    and is_arc_of(part.longitudes, whole.longitudes)
+}
+
+pub spec fn is_stretch_of(part: Axis, whole: Axis) -> Bool {
+  part.step == whole.step
+    and whole.start <= part.start
+    and part.end() <= whole.end()
+    and (part.start - whole.start) % whole.step == 0
+}
+
+// If the whole goes all the way around, the part may run on past its end.
+pub spec fn is_arc_of(part: Axis, whole: Axis) -> Bool {
+  eastward = (part.start - whole.start).floor_mod(full_circle)
+  width = whole.cells * whole.step
+  part.step == whole.step
+    and part.cells <= whole.cells
+    and eastward % whole.step == 0
+    and (width == full_circle or eastward + part.cells * part.step <= width)
+}
+
 pub spec fn is_covered(coverage: Coverage, minute: Minute, position: Position) -> Bool {
   Coverage { hours, latitudes, longitudes } = coverage
   60 * hours.start <= minute <= 60 * (hours.start + hours.cells * hours.step)

@@ -1,7 +1,10 @@
 // Turns a forecast's points into cells. A cell's weather is the worst of its eight corners, so it
 // bounds whatever could be interpolated between them.
-import ./coverage { Cell, Coverage, full_circle }
-import ./forecast { Forecast }
+import ./corners {
+  Point, bounds_forecast, is_bounded_by_step, is_at, is_on_grid, point_of, wave_at, wind_at,
+}
+import ./coverage { Axis, Cell, Coverage, Index, full_circle }
+import ./forecast { Forecast, Sample, is_on_line, is_on_meridian, is_rising }
 import ./layout
 import ./weather { Weather, unknown, unknown_weather }
 
@@ -11,48 +14,200 @@ pub data Grid { coverage: Coverage, cells: List<Weather> }
 
 pub fn Grid.at(self, cell: Cell) -> Weather { @cells[layout.offset_of(@coverage, cell)] }
 
-// The coverage has to be a part of the forecast's. Between two forecast times that are more than
-// `max_gap` hours apart, the weather is unknown.
+// Between two forecast times that are more than `max_gap` hours apart, the weather is unknown.
 pub fn Grid.of(forecast: Forecast, coverage: Coverage, max_gap: Int) -> Grid {
+  proved require is_on_grid(coverage, forecast)
+  claim result.coverage == coverage
+  claim every cell: Cell {
+    if coverage.extent().has(cell) {
+      bounds_forecast(result.at(cell), forecast, coverage, cell, max_gap)
+    }
+  }
+
   first = forecast.hours.partition_point(hour => hour <= coverage.hours.start) - 1
   last = forecast.hours.partition_point(hour => hour < coverage.hours.end())
   hours = forecast.hours[first..=last]
-  layers = point_layers(forecast, coverage, hours)
+  layers = point_layers(forecast.samples, coverage, hours)
 
-  var cells = List<Weather>(), before = 0
+  var cells = List<Weather>()
   cells.reserve(layout.cell_count(coverage))
+  spec map_size = coverage.latitudes.cells * coverage.longitudes.cells
   for time in 0..coverage.hours.cells {
-    if hours[before + 1] <= coverage.hours.edge(time) { before += 1 }
-    if hours[before + 1] - hours[before] > max_gap {
-      cells.grow_by(layout.map_size(coverage), unknown_weather)
-    } else {
-      add_cells(edit cells, layers[before], layers[before + 1], coverage.longitudes.cells + 1)
+    invariant cells.size == time * map_size
+    invariant every cell: Cell {
+      if coverage.extent().has(cell) and cell.time < time {
+        bounds_forecast(
+          cells[cell.time * map_size + place_on_map(coverage, cell)],
+          forecast,
+          coverage,
+          cell,
+          max_gap,
+        )
+      }
     }
+
+    after = hours.partition_point(hour => hour <= coverage.hours.edge(time))
+    prove 1 <= after < hours.size
+    prove hours[after - 1] == forecast.hours[first + after - 1]
+      and hours[after] == forecast.hours[first + after]
+    prove coverage.hours.edge(time) + coverage.hours.step <= hours[after] by {
+      next_line_is_a_step_on(coverage.hours, time, hours[after])
+    }
+
+    map = if hours[after] - hours[after - 1] > max_gap {
+      List.filled(layout.map_size(coverage), unknown_weather)
+    } else {
+      cells_between(layers[after - 1], layers[after], coverage)
+    }
+
+    prove every cell: Cell {
+      if coverage.extent().has(cell) and cell.time == time {
+        bounds_forecast(map[place_on_map(coverage, cell)], forecast, coverage, cell, max_gap)
+      }
+    } by {
+      prove is_bounded_by_step(
+        map[place_on_map(coverage, cell)],
+        forecast,
+        coverage,
+        cell,
+        max_gap,
+        first + after,
+      )
+    }
+
+    cells.append(map)
   }
 
   Grid { coverage, cells }
 }
 
-// Returns the coverage's grid points at each of these hours, a row at a time.
-fn point_layers(forecast: Forecast, coverage: Coverage, hours: [Int]) -> List<List<Weather>> {
-  Coverage { latitudes, longitudes, .. } = coverage
-  width = longitudes.cells + 1
-  var layers = List.filled(hours.size, List.filled((latitudes.cells + 1) * width, unknown_weather))
-  for sample in forecast.samples {
-    northward = Int(sample.latitude) - latitudes.start
-    eastward = (Int(sample.longitude) - longitudes.start).floor_mod(full_circle)
-    if not (0 <= northward <= latitudes.cells * latitudes.step) { continue }
-    if not (hours[0] <= sample.hour <= hours[hours.size - 1]) { continue }
-    edit layer = layers[hours.partition_point(hour => hour < sample.hour)]
+spec fn place_on_map(coverage: Coverage, cell: Cell) -> Int {
+  claim if coverage.extent().has(cell) {
+    0 <= result < coverage.latitudes.cells * coverage.longitudes.cells
+  }
 
-    // If the coverage goes all the way around, its first longitude is also its last.
-    for offset in eastward..=longitudes.cells * longitudes.step by full_circle {
-      edit point = layer[northward / latitudes.step * width + offset / longitudes.step]
-      point = merged(point, sample.weather)
+  cell.row * coverage.longitudes.cells + cell.column
+}
+
+proof fn next_line_is_a_step_on(axis: Axis, index: Index, value: Int) {
+  require is_on_line(axis, value), axis.edge(index) < value
+  claim axis.edge(index) + axis.step <= value
+}
+
+// The weather at each of a coverage's grid points at one time, by row and then column.
+type Layer = List<List<Weather>>
+
+spec fn has_every_point(layer: Layer, coverage: Coverage) -> Bool {
+  layer.size == coverage.latitudes.cells + 1
+    and every points in layer { points.size == coverage.longitudes.cells + 1 }
+}
+
+spec fn is_given_at(weather: Weather, samples: [Sample], point: Point) -> Bool {
+  weather.wind == wind_at(samples, point) and weather.wave == wave_at(samples, point)
+}
+
+spec fn is_layer_of(layer: Layer, samples: [Sample], coverage: Coverage, hour: Int) -> Bool {
+  has_every_point(layer, coverage) and every row in 0..layer.size {
+    every column in 0..layer[row].size {
+      is_given_at(layer[row][column], samples, point_of(coverage, hour, row, column))
+    }
+  }
+}
+
+// Returns a layer for each of these hours.
+fn point_layers(samples: [Sample], coverage: Coverage, hours: [Int]) -> List<Layer> {
+  proved require is_rising(hours) and hours.size > 0
+  proved require coverage.longitudes.cells * coverage.longitudes.step <= full_circle
+  proved require every sample in samples {
+    is_on_line(coverage.latitudes, sample.latitude)
+      and is_on_meridian(coverage.longitudes, sample.longitude)
+      and if hours[0] <= sample.hour <= hours[hours.size - 1] { hours.has(sample.hour) }
+  }
+
+  claim result.size == hours.size
+  claim every at in 0..hours.size { is_layer_of(result[at], samples, coverage, hours[at]) }
+
+  Coverage { latitudes, longitudes, .. } = coverage
+  empty = List.filled(latitudes.cells + 1, List.filled(longitudes.cells + 1, unknown_weather))
+  var layers = List.filled(hours.size, empty)
+  for done, sample in samples {
+    invariant layers.size == hours.size
+    invariant every at in 0..hours.size {
+      is_layer_of(layers[at], samples[..done], coverage, hours[at])
+    }
+
+    spec before = layers
+    if hours[0] <= sample.hour <= hours[hours.size - 1] {
+      found = hours.partition_point(hour => hour < sample.hour)
+      prove hours[found] == sample.hour
+      add_sample(edit layers[found], sample, coverage)
+    }
+
+    prove every at in 0..hours.size {
+      is_layer_of(layers[at], samples[..done + 1], coverage, hours[at])
+    } by {
+      layer_takes_sample(before[at], layers[at], samples[..done + 1], coverage, hours[at])
     }
   }
 
   layers
+}
+
+// Whether a sample has been merged into its own points of a layer, and no others.
+spec fn has_taken(
+  before: Layer,
+  after: Layer,
+  sample: Sample,
+  coverage: Coverage,
+  hour: Int,
+) -> Bool {
+  has_every_point(before, coverage)
+    and has_every_point(after, coverage)
+    and every row in 0..after.size {
+      every column in 0..after[row].size {
+        after[row][column]
+          == if is_at(sample, point_of(coverage, hour, row, column)) {
+            merged(before[row][column], sample.weather)
+          } else {
+            before[row][column]
+          }
+      }
+    }
+}
+
+proof fn layer_takes_sample(
+  before: Layer,
+  after: Layer,
+  samples: [Sample],
+  coverage: Coverage,
+  hour: Int,
+) {
+  require samples.size > 0
+  require is_layer_of(before, samples[..samples.size - 1], coverage, hour)
+  require has_taken(before, after, samples[samples.size - 1], coverage, hour)
+  claim is_layer_of(after, samples, coverage, hour)
+}
+
+inline fn add_sample(edit layer: Layer, sample: Sample, coverage: Coverage) {
+  proved require has_every_point(layer, coverage)
+  proved require coverage.longitudes.cells * coverage.longitudes.step <= full_circle
+  proved require is_on_line(coverage.latitudes, sample.latitude)
+    and is_on_meridian(coverage.longitudes, sample.longitude)
+  claim has_taken(old layer, layer, sample, coverage, sample.hour)
+
+  Coverage { latitudes, longitudes, .. } = coverage
+  northward = Int(sample.latitude) - latitudes.start
+  eastward = (Int(sample.longitude) - longitudes.start).floor_mod(full_circle)
+  width = longitudes.cells * longitudes.step
+  if not (0 <= northward <= latitudes.cells * latitudes.step) or eastward > width { return }
+  edit points = layer[northward / latitudes.step]
+  column = eastward / longitudes.step
+  points[column] = merged(points[column], sample.weather)
+
+  // If the coverage goes all the way around, its first longitude is also its last.
+  if eastward == 0 and width == full_circle {
+    points[longitudes.cells] = merged(points[longitudes.cells], sample.weather)
+  }
 }
 
 // Where several rows give one point, the highest number counts, and a blank adds nothing.
@@ -62,18 +217,63 @@ fn merged(a: Weather, b: Weather) -> Weather {
   Weather { ..windier, wave: rougher.wave }
 }
 
-fn add_cells(edit cells: List<Weather>, before: [Weather], after: [Weather], width: Size) {
-  for row_start in 0..before.size - width by width {
-    var west = worst_on_edge(before, after, row_start, width)
-    for at in row_start + 1..row_start + width {
-      east = worst_on_edge(before, after, at, width)
-      cells.push(west.worst(east))
-      west = east
+spec fn bounds_square(weather: Weather, layer: Layer, row: Int, column: Int) -> Bool {
+  require 0 <= row < layer.size - 1,
+    0 <= column < layer[row].size - 1,
+    column < layer[row + 1].size - 1
+
+  weather.bounds(layer[row][column])
+    and weather.bounds(layer[row][column + 1])
+    and weather.bounds(layer[row + 1][column])
+    and weather.bounds(layer[row + 1][column + 1])
+}
+
+// Returns the cells for a step of time, a row after another.
+fn cells_between(before: Layer, after: Layer, coverage: Coverage) -> List<Weather> {
+  proved require has_every_point(before, coverage) and has_every_point(after, coverage)
+  claim result.size == coverage.latitudes.cells * coverage.longitudes.cells
+  claim every row in 0..coverage.latitudes.cells {
+    every column in 0..coverage.longitudes.cells {
+      bounds_square(result[row * coverage.longitudes.cells + column], before, row, column)
+        and bounds_square(result[row * coverage.longitudes.cells + column], after, row, column)
     }
   }
+
+  var cells = List<Weather>()
+  for row in 0..coverage.latitudes.cells {
+    invariant cells.size == row * coverage.longitudes.cells
+    invariant every done in 0..row {
+      every column in 0..coverage.longitudes.cells {
+        bounds_square(cells[done * coverage.longitudes.cells + column], before, done, column)
+          and bounds_square(cells[done * coverage.longitudes.cells + column], after, done, column)
+      }
+    }
+
+    cells.append(row_between(before, after, row, coverage))
+  }
+
+  cells
+}
+
+fn row_between(before: Layer, after: Layer, row: Size, coverage: Coverage) -> List<Weather> {
+  proved require has_every_point(before, coverage) and has_every_point(after, coverage)
+  proved require row < coverage.latitudes.cells
+  claim result.size == coverage.longitudes.cells
+  claim every column in 0..result.size {
+    bounds_square(result[column], before, row, column)
+      and bounds_square(result[column], after, row, column)
+  }
+
+  edges = List.filled_by(
+    coverage.longitudes.cells + 1,
+    column => worst_on_edge(before, after, row, column),
+  )
+  List.filled_by(coverage.longitudes.cells, column => edges[column].worst(edges[column + 1]))
 }
 
 // Returns the worst of a point and the one north of it, at both times.
-fn worst_on_edge(before: [Weather], after: [Weather], at: Size, width: Size) -> Weather {
-  before[at].worst(before[at + width]).worst(after[at].worst(after[at + width]))
+fn worst_on_edge(before: Layer, after: Layer, row: Size, column: Size) -> Weather {
+  before[row][column]
+    .worst(before[row + 1][column])
+    .worst(after[row][column].worst(after[row + 1][column]))
 }

@@ -1,5 +1,5 @@
-import ./coverage { Axis, degree }
-import ./forecast { Sample }
+import random
+import ./coverage { degree }
 import ./weather { land }
 
 const calm = Weather { wind: 1, wave: 1, from: 0 }
@@ -69,4 +69,56 @@ test "of two rows for one point, the higher number counts, and a blank doesn't" 
   wave_only = Weather { ..unknown_weather, wave: gale.wave }
   (a, b) = each((wind_only, wave_only), (gale, calm), (gale, unknown_weather))
   expect merged(a, b) == gale and merged(b, a) == gale
+}
+
+// The highest level among some rows, or unknown if they're all blank or there are none.
+fn highest(levels: [u8]) -> u8 { levels.filter(level => level != unknown).max() else unknown }
+
+// The claims say that a cell is no lower than its corners. This says that it's no higher either.
+test "a cell is exactly the worst of its corners, among repeated, blank and missing rows" (
+  seed: u32,
+) {
+  var rng = random.new(seed), samples = List<Sample>()
+  hours: [i32] = [0, 2, 6, 14]
+  for sample in samples_with(hours, (0, 0, 0), calm) {
+    for _ in 0..if rng.below(40) == 0 { 0 } else { 1 + rng.below(2) } {
+      wind = [unknown].get(rng.below(30)) else u8(rng.below(100))
+      wave = [unknown, land, land].get(rng.below(30)) else u8(rng.below(100))
+      samples.push(Sample { ..sample, weather: Weather { wind, wave, from: 0 } })
+    }
+  }
+
+  rng.shuffle(edit samples)
+  part = Coverage {
+    hours: Axis { start: 2 * rng.below(2), step: 2, cells: 1 + rng.below(6) },
+    latitudes: Axis { start: rng.below(2) * degree, step: degree, cells: 1 },
+    longitudes: Axis {
+      start: rng.below(4) * 90 * degree,
+      step: 90 * degree,
+      cells: 1 + rng.below(4),
+    },
+  }
+
+  grid = Grid.of(Forecast.of(samples), part, 6)
+  for time in 0..part.hours.cells {
+    start = part.hours.start + 2 * time
+    around = if start < 2 { [0, 2] } else if start < 6 { [2, 6] } else { [6, 14] }
+    for column in 0..part.longitudes.cells {
+      var wind = u8(0), wave = u8(0)
+      for corner in 0..8 {
+        latitude = part.latitudes.start + corner / 2 % 2 * degree
+        longitude = (part.longitudes.start + (column + corner % 2) * 90 * degree) % full_circle
+        rows = samples.filter(
+          row => row.hour == around[corner / 4]
+            and row.latitude == latitude
+            and row.longitude == longitude
+        )
+        wind = max(wind, highest(rows.map(row => row.weather.wind)))
+        wave = max(wave, highest(rows.map(row => row.weather.wave)))
+      }
+
+      expected = if start < 6 { Weather { wind, wave, from: 0 } } else { unknown_weather }
+      expect grid.at(Cell { time, row: 0, column }) == expected
+    }
+  }
 }

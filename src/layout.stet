@@ -15,6 +15,11 @@ pub fn offset_of(coverage: Coverage, cell: Cell) -> Int {
 // sorted. If the arc passes zero, its second end is beyond `period`.
 pub fn shortest_arc(places: [Int], period: Int) -> (Int, Int) {
   require not places.is_empty()
+  claim if places.is_sorted() and (every place in places { 0 <= place < period }) {
+    0 <= result.0 < period
+      and result.0 <= result.1 < result.0 + period
+      and every place in places { result.0 <= place <= result.1 or place + period <= result.1 }
+  }
 
   var first = places[0], last = places[places.size - 1]
   for at in 1..places.size {

@@ -1,5 +1,5 @@
 // Works out which cells the ship could be in at each step of time.
-import ./coverage { Axis, Cell, Coverage, Index, Minute, Position, Span, full_circle }
+import ./coverage { Axis, Cell, Coverage, Index, Minute, Position, Span, full_circle, is_part_of }
 import ./layout
 import ./sphere { Leg, Radius, miles_between, point_at, point_of }
 
@@ -20,9 +20,18 @@ pub data Reach { coverage: Coverage, is_reachable: List<Bool> }
 // The times at which the ship could be in one cell of the map.
 type Visit { row: Index, column: Index, times: Span }
 
+spec fn is_within(visit: Visit, forecast: Coverage) -> Bool {
+  visit.row < forecast.latitudes.cells
+    and visit.column < forecast.longitudes.cells
+    and visit.times.high <= forecast.hours.cells
+}
+
 // Returns the smallest part of the forecast that has every reachable cell, or none if there are no
 // such cells.
 pub fn find(voyage: Voyage, forecast: Coverage) -> Reach? {
+  proved require forecast.longitudes.cells * forecast.longitudes.step <= full_circle
+  claim if result is some(reach) { is_part_of(reach.coverage, forecast) }
+
   visits = find_visits(voyage, forecast)
   if visits.is_empty() { return none }
   times = enclosing(visits, visit => visit.times)
@@ -49,16 +58,24 @@ pub fn find(voyage: Voyage, forecast: Coverage) -> Reach? {
 
 // Each cell is treated as the circle around it, so rounding can only add cells.
 fn find_visits(voyage: Voyage, forecast: Coverage) -> List<Visit> {
+  claim every visit in result { is_within(visit, forecast) }
+
   Coverage { hours, latitudes, longitudes } = forecast
   origin = point_of(voyage.origin)
   var visits = List<Visit>()
   for row in 0..latitudes.cells {
+    invariant every visit in visits { is_within(visit, forecast) }
+
     cell_radius = radius_of_cells(forecast, row)
     radius = Radius(voyage.corridor + cell_radius)
     for column in 0..longitudes.cells {
+      invariant every visit in visits { is_within(visit, forecast) }
+
       center = point_at(middle(latitudes, row), middle(longitudes, column))
       var miles_before = 0.0
       for leg in voyage.legs {
+        invariant every visit in visits { is_within(visit, forecast) }
+
         if leg.stretch_near(center, radius) is some((first, last)) {
           // Straying from the route takes time too, which matters near the start.
           least_miles = max(miles_before + first, miles_between(origin, center) - cell_radius)
@@ -118,6 +135,12 @@ fn nearest_time(hours: Axis, since_start: F64) -> Index {
 }
 
 fn enclosing(visits: [Visit], span_of: fn(Visit) -> Span) -> Span {
+  claim every visit in visits {
+    result.low <= span_of(visit).low and span_of(visit).high <= result.high
+  }
+
+  claim any visit in visits { span_of(visit).high == result.high }
+
   var span = span_of(visits[0])
   for visit in visits {
     other = span_of(visit)
@@ -129,6 +152,13 @@ fn enclosing(visits: [Visit], span_of: fn(Visit) -> Span) -> Span {
 
 // If the forecast goes all the way around, the result may run on past its last column.
 fn enclosing_columns(visits: [Visit], longitudes: Axis) -> Span {
+  proved require every visit in visits { visit.column < longitudes.cells }
+  claim result.low < longitudes.cells and result.high <= result.low + longitudes.cells
+  claim if longitudes.cells * longitudes.step < full_circle { result.high <= longitudes.cells }
+  claim every visit in visits {
+    result.has(visit.column) or result.has(visit.column + longitudes.cells)
+  }
+
   if longitudes.cells * longitudes.step < full_circle {
     return enclosing(visits, visit => Span { low: visit.column, high: visit.column + 1 })
   }

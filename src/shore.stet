@@ -1,6 +1,8 @@
 // The shore's half: the `pack` command.
 import cli
 import io
+import ./audit { never_understates_rows }
+import ./corners
 import ./decoder { decode }
 import ./forecast { Forecast, Sample, SampleReader }
 import ./grid { Grid }
@@ -17,6 +19,14 @@ pub fn pack(files: Files, options: PackOptions) {
   claim before io.save(_, saved) { saved.size <= options.max_bytes }
   claim before io.save(_, saved) {
     any packer.pack(_, _, _) returned packed { packed == saved }
+  }
+
+  // Once it's unpacked, it's nowhere lower than the rows that were read, nor known where they
+  // aren't.
+  claim before io.save(_, saved) {
+    any read_forecast(read) returned forecast {
+      read == files and never_understates_rows(decode(saved), forecast, options.max_gap)
+    }
   }
 
   claim never uses files except [files.read, io.save]
@@ -46,6 +56,7 @@ pub fn pack(files: Files, options: PackOptions) {
     problem: "the voyage is outside the forecast. {words.coverage_text(forecast.coverage)}",
   }
 
+  proof corners.a_part_is_on_the_grid(found.coverage, forecast)
   grid = Grid.of(forecast, found.coverage, options.max_gap)
   bytes = packer.pack(grid, found.is_reachable, options.max_bytes) catch e {
     fail BadInput { problem: "--max-bytes is too small: one box takes {e.least_bytes} bytes" }
@@ -59,6 +70,13 @@ pub fn pack(files: Files, options: PackOptions) {
 }
 
 fn read_forecast(files: [cli.File]) -> Forecast {
+  // No row that's read is left out.
+  claim if succeeds {
+    every SampleReader.read(_, _) returned row {
+      if row is some(sample) { result.samples.has(sample) }
+    }
+  }
+
   var samples = List<Sample>()
   for file in files {
     var reader = SampleReader.new()

@@ -1,0 +1,150 @@
+// What a forecast's rows say about a cell. This is for claims: it's slow and plain, and shares no
+// code with grid.stet, which it judges.
+import ./coverage { Axis, Cell, Coverage, full_circle, is_arc_of, is_part_of, is_stretch_of }
+import ./forecast { Forecast, Sample, is_on_line, is_on_meridian }
+import ./weather { Level, Weather, unknown }
+
+// Whether this weather is no lower than any row at the cell's corners, at the forecast times before
+// and after it, and is unknown if one of those is missing or they're too far apart.
+pub spec fn bounds_forecast(
+  weather: Weather,
+  forecast: Forecast,
+  coverage: Coverage,
+  cell: Cell,
+  max_gap: Int,
+) -> Bool {
+  any at in 1..forecast.hours.size {
+    is_bounded_by_step(weather, forecast, coverage, cell, max_gap, at)
+  }
+}
+
+// The same, given that the cell is in the step of the forecast that ends at its time number `at`.
+pub spec fn is_bounded_by_step(
+  weather: Weather,
+  forecast: Forecast,
+  coverage: Coverage,
+  cell: Cell,
+  max_gap: Int,
+  at: Int,
+) -> Bool {
+  require 1 <= at < forecast.hours.size
+
+  (before, after) = (forecast.hours[at - 1], forecast.hours[at])
+  start = coverage.hours.edge(cell.time)
+  if start < before or after < start + coverage.hours.step { return false }
+  if after - before > max_gap { return weather.wind == unknown and weather.wave == unknown }
+  bounds_corners(weather, forecast.samples, before, coverage, cell.row, cell.column)
+    and bounds_corners(weather, forecast.samples, after, coverage, cell.row, cell.column)
+}
+
+spec fn bounds_corners(
+  weather: Weather,
+  samples: [Sample],
+  hour: Int,
+  coverage: Coverage,
+  row: Int,
+  column: Int,
+) -> Bool {
+  bounds_point(weather, samples, point_of(coverage, hour, row, column))
+    and bounds_point(weather, samples, point_of(coverage, hour, row, column + 1))
+    and bounds_point(weather, samples, point_of(coverage, hour, row + 1, column))
+    and bounds_point(weather, samples, point_of(coverage, hour, row + 1, column + 1))
+}
+
+pub spec data Point { hour: Int, latitude: Int, longitude: Int }
+
+pub spec fn point_of(coverage: Coverage, hour: Int, row: Int, column: Int) -> Point {
+  Point {
+    hour,
+    latitude: coverage.latitudes.start + row * coverage.latitudes.step,
+    longitude: coverage.longitudes.start + column * coverage.longitudes.step,
+  }
+}
+
+pub spec fn is_at(sample: Sample, point: Point) -> Bool {
+  sample.hour == point.hour
+    and sample.latitude == point.latitude
+    and (sample.longitude - point.longitude).floor_mod(full_circle) == 0
+}
+
+spec fn bounds_point(weather: Weather, samples: [Sample], point: Point) -> Bool {
+  weather.wind >= wind_at(samples, point) and weather.wave >= wave_at(samples, point)
+}
+
+// The highest wind that any row gives for a point, or unknown if none gives one.
+pub spec fn wind_at(samples: [Sample], point: Point) -> Level {
+  claim every sample in samples {
+    if is_at(sample, point) and sample.weather.wind != unknown {
+      sample.weather.wind <= result < unknown
+    }
+  }
+
+  claim result == unknown
+    or any sample in samples { is_at(sample, point) and sample.weather.wind == result }
+
+  last = samples.last() else return unknown
+  earlier = wind_at(samples[..samples.size - 1], point)
+  if is_at(last, point) { higher(earlier, last.weather.wind) } else { earlier }
+}
+
+// The same for waves.
+pub spec fn wave_at(samples: [Sample], point: Point) -> Level {
+  claim every sample in samples {
+    if is_at(sample, point) and sample.weather.wave != unknown {
+      sample.weather.wave <= result < unknown
+    }
+  }
+
+  claim result == unknown
+    or any sample in samples { is_at(sample, point) and sample.weather.wave == result }
+
+  last = samples.last() else return unknown
+  earlier = wave_at(samples[..samples.size - 1], point)
+  if is_at(last, point) { higher(earlier, last.weather.wave) } else { earlier }
+}
+
+spec fn higher(a: Level, b: Level) -> Level {
+  if a == unknown { b } else if b == unknown { a } else { max(a, b) }
+}
+
+// Whether a coverage is within a forecast's times and on its lines, so that no row falls inside a
+// cell, where it wouldn't be a corner.
+pub spec fn is_on_grid(coverage: Coverage, forecast: Forecast) -> Bool {
+  forecast.coverage.hours.start <= coverage.hours.start
+    and coverage.hours.end() <= forecast.coverage.hours.end()
+    and coverage.longitudes.cells * coverage.longitudes.step <= full_circle
+    and (every hour in forecast.hours { is_on_line(coverage.hours, hour) })
+    and every sample in forecast.samples {
+      is_on_line(coverage.latitudes, sample.latitude)
+        and is_on_meridian(coverage.longitudes, sample.longitude)
+    }
+}
+
+pub proof fn a_part_is_on_the_grid(part: Coverage, forecast: Forecast) {
+  require is_part_of(part, forecast.coverage)
+  claim is_on_grid(part, forecast)
+
+  prove every hour in forecast.hours { is_on_line(part.hours, hour) } by {
+    shares_lines(part.hours, forecast.coverage.hours, hour)
+  }
+
+  prove every sample in forecast.samples {
+    is_on_line(part.latitudes, sample.latitude)
+      and is_on_meridian(part.longitudes, sample.longitude)
+  } by {
+    shares_lines(part.latitudes, forecast.coverage.latitudes, sample.latitude)
+    shares_meridians(part.longitudes, forecast.coverage.longitudes, sample.longitude)
+  }
+}
+
+proof fn shares_lines(part: Axis, whole: Axis, value: Int) {
+  require is_stretch_of(part, whole), is_on_line(whole, value)
+  claim is_on_line(part, value)
+}
+
+proof fn shares_meridians(part: Axis, whole: Axis, longitude: Int) {
+  require whole.cells * whole.step <= full_circle,
+    is_arc_of(part, whole),
+    is_on_meridian(whole, longitude)
+  claim is_on_meridian(part, longitude)
+}
