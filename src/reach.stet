@@ -1,7 +1,9 @@
 // Works out which cells the ship could be in at each step of time.
-import ./coverage { Axis, Cell, Coverage, Index, Minute, Position, Span, full_circle, is_part_of }
+import ./coverage {
+  Axis, Cell, Coverage, Extent, Index, Minute, Position, Span, full_circle, is_part_of,
+}
 import ./layout
-import ./sphere { Leg, Radius, miles_between, point_at, point_of }
+import ./sphere { Leg, Point, Radius, miles_between, point_at, point_of }
 
 // The speeds are in knots made good along the route, and the corridor is how many miles the ship
 // may stray to either side of it.
@@ -32,6 +34,13 @@ pub fn find(voyage: Voyage, forecast: Coverage) -> Reach? {
   proved require forecast.longitudes.cells * forecast.longitudes.step <= full_circle
   claim if result is some(reach) { is_part_of(reach.coverage, forecast) }
 
+  // No cell that the geometry finds is lost by joining visits, cropping or going around the Earth.
+  claim every cell: Cell {
+    if forecast.extent().has(cell) and could_be_in(voyage, forecast, cell) {
+      result is some(reach) and is_marked(reach, forecast, cell)
+    }
+  }
+
   visits = find_visits(voyage, forecast)
   if visits.is_empty() { return none }
   times = enclosing(visits, visit => visit.times)
@@ -44,44 +53,205 @@ pub fn find(voyage: Voyage, forecast: Coverage) -> Reach? {
     longitudes: Axis { ..longitudes, start: longitudes.start % full_circle },
   }
 
-  var is_reachable = List.filled(layout.cell_count(coverage), false)
-  for visit in visits {
-    row = visit.row - rows.low
-    column = (visit.column - columns.low).floor_mod(forecast.longitudes.cells)
-    for time in visit.times.low..visit.times.high {
-      is_reachable[layout.offset_of(coverage, Cell { time: time - times.low, row, column })] = true
+  block = Extent { times, rows, columns }
+  reach = Reach { coverage, is_reachable: marks(visits, coverage, block, forecast) }
+  prove every cell: Cell {
+    if has_cell(visits, cell) { is_marked(reach, forecast, cell) }
+  } by {
+    moved_cell_is_marked(reach, forecast, block, cell)
+  }
+
+  reach
+}
+
+// Whether the geometry puts the ship in a cell of the forecast, on any of its legs.
+pub spec fn could_be_in(voyage: Voyage, forecast: Coverage, cell: Cell) -> Bool {
+  any leg in 0..voyage.legs.size { could_be_in_on(voyage, forecast, cell, leg) }
+}
+
+spec fn could_be_in_on(voyage: Voyage, forecast: Coverage, cell: Cell, leg: Size) -> Bool {
+  require leg < voyage.legs.size
+
+  cell_radius = radius_of_cells(forecast, cell.row)
+  circle = Circle {
+    center: center_of(forecast, cell.row, cell.column),
+    miles: cell_radius,
+    with_corridor: Radius(voyage.corridor + cell_radius),
+  }
+
+  times_near(
+    voyage,
+    point_of(voyage.origin),
+    voyage.legs[leg],
+    miles_in(voyage.legs[..leg]),
+    circle,
+    forecast.hours,
+  ) is some(times) and times.has(cell.time)
+}
+
+spec fn miles_in(legs: [Leg]) -> F64 {
+  last = legs.last() else return 0.0
+  miles_in(legs[..legs.size - 1]) + last.miles
+}
+
+// Whether a cell of the forecast is in a reach's coverage, and is marked as reachable there.
+pub spec fn is_marked(reach: Reach, forecast: Coverage, cell: Cell) -> Bool {
+  any own: Cell {
+    reach.coverage.extent().has(own)
+      and is_same_cell(reach.coverage, own, forecast, cell)
+      and is_set(reach.is_reachable, reach.coverage, own)
+  }
+}
+
+spec fn is_same_cell(part: Coverage, own: Cell, whole: Coverage, cell: Cell) -> Bool {
+  part.hours.edge(own.time) == whole.hours.edge(cell.time)
+    and part.latitudes.edge(own.row) == whole.latitudes.edge(cell.row)
+    and (part.longitudes.edge(own.column) - whole.longitudes.edge(cell.column)).floor_mod(
+      full_circle
+    ) == 0
+}
+
+spec fn is_set(flags: [Bool], coverage: Coverage, cell: Cell) -> Bool {
+  at = (cell.time * coverage.latitudes.cells + cell.row) * coverage.longitudes.cells + cell.column
+  at < flags.size and flags[at]
+}
+
+spec fn has_cell(visits: [Visit], cell: Cell) -> Bool {
+  any visit in visits {
+    visit.row == cell.row and visit.column == cell.column and visit.times.has(cell.time)
+  }
+}
+
+// Returns where a cell of the forecast is in a block of it, which may run on past the last column.
+fn moved(cell: Cell, block: Extent, forecast: Coverage) -> Cell {
+  require block.times.low <= cell.time, block.rows.low <= cell.row
+
+  Cell {
+    time: cell.time - block.times.low,
+    row: cell.row - block.rows.low,
+    column: (cell.column - block.columns.low).floor_mod(forecast.longitudes.cells),
+  }
+}
+
+proof fn moved_cell_is_marked(reach: Reach, forecast: Coverage, block: Extent, cell: Cell) {
+  require forecast.extent().has(cell), block.times.has(cell.time), block.rows.has(cell.row)
+  require block.columns.low < forecast.longitudes.cells,
+    block.columns.length() <= forecast.longitudes.cells
+  require block.columns.has(cell.column)
+    or (block.columns.has(cell.column + forecast.longitudes.cells)
+      and forecast.longitudes.cells * forecast.longitudes.step == full_circle)
+  require is_cropped(reach.coverage.hours, forecast.hours, block.times)
+  require is_cropped(reach.coverage.latitudes, forecast.latitudes, block.rows)
+  require reach.coverage.longitudes.start
+    == forecast.longitudes.edge(block.columns.low) % full_circle
+  require reach.coverage.longitudes.step == forecast.longitudes.step,
+    reach.coverage.longitudes.cells == block.columns.length()
+  require is_set(reach.is_reachable, reach.coverage, moved(cell, block, forecast))
+  claim is_marked(reach, forecast, cell)
+
+  prove reach.coverage.extent().has(moved(cell, block, forecast))
+  prove is_same_cell(reach.coverage, moved(cell, block, forecast), forecast, cell)
+}
+
+spec fn is_cropped(part: Axis, whole: Axis, span: Span) -> Bool {
+  part.start == whole.edge(span.low) and part.step == whole.step and part.cells == span.length()
+}
+
+// Returns whether each cell of the coverage, which is this block of the forecast, has a visit.
+fn marks(visits: [Visit], coverage: Coverage, block: Extent, forecast: Coverage) -> List<Bool> {
+  claim every cell: Cell {
+    if has_cell(visits, cell) {
+      block.times.low <= cell.time
+        and block.rows.low <= cell.row
+        and is_set(result, coverage, moved(cell, block, forecast))
     }
   }
 
-  Reach { coverage, is_reachable }
+  var flags = List.filled(layout.cell_count(coverage), false)
+  for done, visit in visits {
+    invariant every cell: Cell {
+      if has_cell(visits[..done], cell) {
+        block.times.low <= cell.time
+          and block.rows.low <= cell.row
+          and is_set(flags, coverage, moved(cell, block, forecast))
+      }
+    }
+
+    for time in visit.times.low..visit.times.high {
+      invariant every cell: Cell {
+        if has_cell(visits[..done], cell)
+            or (cell.row == visit.row
+              and cell.column == visit.column
+              and visit.times.low <= cell.time < time) {
+          block.times.low <= cell.time
+            and block.rows.low <= cell.row
+            and is_set(flags, coverage, moved(cell, block, forecast))
+        }
+      }
+
+      own = moved(Cell { time, row: visit.row, column: visit.column }, block, forecast)
+      flags[layout.offset_of(coverage, own)] = true
+    }
+  }
+
+  flags
 }
 
 // Each cell is treated as the circle around it, so rounding can only add cells.
+type Circle { center: Point, miles: F64, with_corridor: Radius }
+
 fn find_visits(voyage: Voyage, forecast: Coverage) -> List<Visit> {
   claim every visit in result { is_within(visit, forecast) }
+  claim every cell: Cell {
+    if forecast.extent().has(cell) and could_be_in(voyage, forecast, cell) {
+      has_cell(result, cell)
+    }
+  }
 
-  Coverage { hours, latitudes, longitudes } = forecast
   origin = point_of(voyage.origin)
   var visits = List<Visit>()
-  for row in 0..latitudes.cells {
+  for row in 0..forecast.latitudes.cells {
     invariant every visit in visits { is_within(visit, forecast) }
+    invariant every cell: Cell {
+      if forecast.extent().has(cell) and cell.row < row and could_be_in(voyage, forecast, cell) {
+        has_cell(visits, cell)
+      }
+    }
 
-    cell_radius = radius_of_cells(forecast, row)
-    radius = Radius(voyage.corridor + cell_radius)
-    for column in 0..longitudes.cells {
+    miles = radius_of_cells(forecast, row)
+    with_corridor = Radius(voyage.corridor + miles)
+    for column in 0..forecast.longitudes.cells {
       invariant every visit in visits { is_within(visit, forecast) }
+      invariant every cell: Cell {
+        if forecast.extent().has(cell)
+            and (cell.row, cell.column) < (row, column)
+            and could_be_in(voyage, forecast, cell) {
+          has_cell(visits, cell)
+        }
+      }
 
-      center = point_at(middle(latitudes, row), middle(longitudes, column))
+      circle = Circle { center: center_of(forecast, row, column), miles, with_corridor }
+      spec earlier = visits
       var miles_before = 0.0
-      for leg in voyage.legs {
+      for at, leg in voyage.legs {
         invariant every visit in visits { is_within(visit, forecast) }
+        invariant identical(miles_before, miles_in(voyage.legs[..at]))
+        invariant every cell: Cell {
+          if has_cell(earlier, cell) { has_cell(visits, cell) }
+        }
 
-        if leg.stretch_near(center, radius) is some((first, last)) {
-          // Straying from the route takes time too, which matters near the start.
-          least_miles = max(miles_before + first, miles_between(origin, center) - cell_radius)
-          if times_to_run(voyage, least_miles, miles_before + last, hours) is some(times) {
-            add_visit(edit visits, Visit { row, column, times })
+        invariant every cell: Cell {
+          every done in 0..at {
+            if cell.row == row
+                and cell.column == column
+                and could_be_in_on(voyage, forecast, cell, done) {
+              has_cell(visits, cell)
+            }
           }
+        }
+
+        if times_near(voyage, origin, leg, miles_before, circle, forecast.hours) is some(times) {
+          add_visit(edit visits, Visit { row, column, times })
         }
 
         miles_before += leg.miles
@@ -92,8 +262,37 @@ fn find_visits(voyage: Voyage, forecast: Coverage) -> List<Visit> {
   visits
 }
 
+// Returns the cells of time in which a ship on this leg could be in a circle.
+fn times_near(
+  voyage: Voyage,
+  origin: Point,
+  leg: Leg,
+  miles_before: F64,
+  circle: Circle,
+  hours: Axis,
+) -> Span? {
+  claim if result is some(times) { times.high <= hours.cells }
+
+  (first, last) = try leg.stretch_near(circle.center, circle.with_corridor)
+
+  // Straying from the route takes time too, which matters near the start.
+  direct_miles = miles_between(origin, circle.center) - circle.miles
+  times_to_run(voyage, max(miles_before + first, direct_miles), miles_before + last, hours)
+}
+
 // Many short legs can pass one cell, so visits that overlap are joined, to save memory and time.
 fn add_visit(edit visits: List<Visit>, visit: Visit) {
+  claim every cell: Cell {
+    has_cell(visits, cell) == (has_cell(old visits, cell) or has_cell([visit], cell))
+  }
+
+  claim every forecast: Coverage {
+    if is_within(visit, forecast)
+        and (every earlier in old visits { is_within(earlier, forecast) }) {
+      every kept in visits { is_within(kept, forecast) }
+    }
+  }
+
   if edit visits.last() is some(last) and (last.row, last.column) == (visit.row, visit.column) {
     if last.times.low <= visit.times.low <= last.times.high {
       last.times.high = max(last.times.high, visit.times.high)
@@ -102,6 +301,10 @@ fn add_visit(edit visits: List<Visit>, visit: Visit) {
   }
 
   visits.push(visit)
+}
+
+fn center_of(forecast: Coverage, row: Index, column: Index) -> Point {
+  point_at(middle(forecast.latitudes, row), middle(forecast.longitudes, column))
 }
 
 fn middle(axis: Axis, index: Index) -> F64 { F64(axis.edge(index)) + F64(axis.step) / 2.0 }

@@ -1,5 +1,7 @@
+import math { pi }
 import random
 import ./coverage { degree }
+import ./route { Route }
 
 // Ten days of the whole Earth, in cells of 2° and 3 hours, from hour 1000.
 const globe = Coverage {
@@ -99,4 +101,108 @@ test "a leg reaches the same cells when it's cut into many" {
   whole = reach_of(voyage_by([at(0, 0), at(0, 40)], 10.0, 15.0, 200.0))
   pieces = reach_of(voyage_by(List.filled_by(41, east => at(0, east)), 10.0, 15.0, 200.0))
   expect pieces == whole
+}
+
+// A place in radians. The tests below navigate by the textbook's formulas, and not by sphere.stet.
+type Fix { north: F64, east: F64 }
+
+const radians_per_mile = pi / (180.0 * 60.0)
+const radians_per_second = pi / (180.0 * 3600.0)
+
+fn Fix.of(position: Position) -> Fix {
+  Fix {
+    north: F64(position.latitude) * radians_per_second,
+    east: F64(position.longitude) * radians_per_second,
+  }
+}
+
+fn Fix.position(self) -> Position {
+  [north, east] = [@north, @east].map(
+    angle => (angle / radians_per_second).round().to_int() else panic("it's finite")
+  ) else panic("there are two")
+  Position { latitude: north, longitude: east.floor_mod(full_circle) }
+}
+
+fn Fix.miles_to(self, other: Fix) -> F64 {
+  haversine = ((other.north - @north) / 2.0).sin().powi(2)
+    + @north.cos() * other.north.cos() * ((other.east - @east) / 2.0).sin().powi(2)
+  2.0 * haversine.sqrt().asin() / radians_per_mile
+}
+
+fn Fix.course_to(self, other: Fix) -> F64 {
+  apart = other.east - @east
+  (apart.sin() * other.north.cos()).atan2(
+    @north.cos() * other.north.sin() - @north.sin() * other.north.cos() * apart.cos()
+  )
+}
+
+fn Fix.after(self, course: F64, miles: F64) -> Fix {
+  arc = miles * radians_per_mile
+  north =
+    (@north.sin() * arc.cos() + @north.cos() * arc.sin() * course.cos()).clamp(-1.0, 1.0).asin()
+  apart = (course.sin() * arc.sin() * @north.cos()).atan2(arc.cos() - @north.sin() * north.sin())
+  Fix { north, east: @east + apart }
+}
+
+// Returns where a ship is after running some miles. At the last waypoint, it waits.
+fn fix_after(waypoints: [Fix], miles: F64) -> Fix {
+  var left = miles
+  for at in 1..waypoints.size {
+    (from, to) = (waypoints[at - 1], waypoints[at])
+    if left < from.miles_to(to) { return from.after(from.course_to(to), left) }
+    left -= from.miles_to(to)
+  }
+
+  waypoints[waypoints.size - 1]
+}
+
+// Picks either end of a range as often as a number between them, since mistakes show at the ends.
+fn pick(edit rng: random.Rng, low: F64, high: F64) -> F64 {
+  low + (high - low) * ([0.0, 1.0].get(rng.below(3)) else rng.float())
+}
+
+test "on any grid, a ship is in a reachable cell at every minute, speed and side of the route" (
+  seed: u32,
+) {
+  var rng = random.new(seed)
+  (step, south, cells) = [
+    (degree / 4, -3, 24),
+    (degree, 50, 20),
+    (degree, -75, 20),
+    (10 * degree, -80, 16),
+  ][rng.below(4)]
+  forecast = Coverage {
+    hours: Axis { start: 1000, step: [1, 3, 6][rng.below(3)], cells: 24 },
+    latitudes: Axis { start: south * degree, step, cells },
+    longitudes: Axis { start: [0, 170, 357][rng.below(3)] * degree, step, cells: 36 },
+  }
+
+  var waypoints = List<Position>()
+  for _ in 0..1 + rng.below(4) {
+    latitude = forecast.latitudes.start + rng.below(cells * step)
+    east = forecast.longitudes.start + rng.below(min(40 * step, 40 * degree)) - 2 * step
+    waypoints.push(Position { latitude, longitude: east.floor_mod(full_circle) })
+  }
+
+  Route { origin, legs } = Route.through(waypoints)
+  slowest = pick(edit rng, 0.0, 12.0)
+  fastest = pick(edit rng, max(slowest, 1.0), 30.0)
+  corridor = pick(edit rng, 0.0, 120.0)
+  departure = 60 * 995 + rng.below(600)
+  reach = find(Voyage { origin, legs, departure, slowest, fastest, corridor }, forecast)
+
+  fixes = waypoints.map(waypoint => Fix.of(waypoint))
+  length = List.filled_by(fixes.size - 1, at => fixes[at].miles_to(fixes[at + 1])).sum()
+  for _ in 0..300 {
+    minutes = rng.below([120, 60 * 24 * forecast.hours.step][rng.below(2)])
+    hours = F64(minutes) / 60.0
+    if slowest * hours > length { continue }  // Even the slowest ship has arrived.
+    on_route = fix_after(fixes, hours * pick(edit rng, slowest, fastest))
+    fix = on_route.after(2.0 * pi * rng.float(), pick(edit rng, 0.0, corridor))
+    if fixes[0].miles_to(fix) > fastest * hours + 0.001 { continue }
+    if forecast.cell_at(departure + minutes, fix.position()) is none { continue }
+    expect reach is some(found)
+      and found.coverage.cell_at(departure + minutes, fix.position()) is some(cell)
+      and found.is_reachable[layout.offset_of(found.coverage, cell)]
+  }
 }

@@ -29,6 +29,22 @@ pub fn pack(files: Files, options: PackOptions) {
     }
   }
 
+  // Detail goes where the ship could be at the speeds that the operator gave.
+  claim before reach.find(voyage, _) {
+    voyage.departure == options.depart.minute
+      and identical(voyage.slowest, options.slowest)
+      and identical(voyage.fastest, options.fastest)
+      and identical(voyage.corridor, options.corridor)
+  }
+
+  claim before packer.pack(grid, is_reachable, _) {
+    any reach.find(_, _) returned answer {
+      answer is some(found)
+        and found.coverage == grid.coverage
+        and found.is_reachable == is_reachable
+    }
+  }
+
   claim never uses files except [files.read, io.save]
 
   out = options.out.path()
