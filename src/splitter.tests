@@ -25,6 +25,10 @@ test "a stormy box is split before a calm one" {
   expect winds_after(2, [2, 4, 28, 30], [true; 4]) == [4, 4, 28, 30]
 }
 
+test "a hurricane is split before a breeze" {
+  expect winds_after(2, [5, 7, 45, 70], [true; 4]) == [7, 7, 45, 70]
+}
+
 test "a reachable breeze is split before a hurricane that's out of reach" {
   is_reachable = [true, true, false, false]
   expect winds_after(2, [2, 3, 20, 60], is_reachable) == [2, 3, 60, 60]

@@ -32,6 +32,22 @@ test "two knots too many matter more in a gale" {
   expect in_gale > in_breeze
 }
 
+test "so does a level too many in the worst wind and waves, however far past hurricane force" {
+  level = each(u8(21), 40, 70, 149)
+  mild = summary_of([gale, Weather { ..gale, wind: 21 }], [true; 2]).waste()
+  wild = [Weather { ..gale, wind: level }, Weather { ..gale, wind: level + 1 }]
+  expect summary_of(wild, [true; 2]).waste() > mild
+  low = summary_of([breeze, Weather { ..breeze, wave: 6 }], [true; 2]).waste()
+  high = [Weather { ..breeze, wave: level }, Weather { ..breeze, wave: level + 1 }]
+  expect summary_of(high, [true; 2]).waste() > low
+}
+
+test "a hole in the forecast doesn't outweigh a hurricane" {
+  hole = summary_of([gale, Weather { ..gale, wind: unknown }], [true; 2])
+  hurricane = summary_of([Weather { ..gale, wind: 45 }, Weather { ..gale, wind: 70 }], [true; 2])
+  expect hole.waste() < hurricane.waste()
+}
+
 test "the ship can't be on land" {
   expect summary_of([Weather { ..breeze, wave: land }, gale], [true; 2]).waste().0 == 0
 }
