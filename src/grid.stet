@@ -137,7 +137,8 @@ fn point_layers(samples: [Sample], coverage: Coverage, hours: [Int]) -> List<Lay
     }
 
     spec before = layers
-    if hours[0] <= sample.hour <= hours[hours.size - 1] {
+    if latitudes.start <= sample.latitude <= latitudes.end()
+        and hours[0] <= sample.hour <= hours[hours.size - 1] {
       found = hours.partition_point(hour => hour < sample.hour)
       prove hours[found] == sample.hour
       add_sample(edit layers[found], sample, coverage)
@@ -193,13 +194,14 @@ inline fn add_sample(edit layer: Layer, sample: Sample, coverage: Coverage) {
   proved require coverage.longitudes.cells * coverage.longitudes.step <= full_circle
   proved require is_on_line(coverage.latitudes, sample.latitude)
     and is_on_meridian(coverage.longitudes, sample.longitude)
+  proved require coverage.latitudes.start <= sample.latitude <= coverage.latitudes.end()
   claim has_taken(old layer, layer, sample, coverage, sample.hour)
 
   Coverage { latitudes, longitudes, .. } = coverage
   northward = Int(sample.latitude) - latitudes.start
   eastward = (Int(sample.longitude) - longitudes.start).floor_mod(full_circle)
   width = longitudes.cells * longitudes.step
-  if not (0 <= northward <= latitudes.cells * latitudes.step) or eastward > width { return }
+  if eastward > width { return }
   edit points = layer[northward / latitudes.step]
   column = eastward / longitudes.step
   points[column] = merged(points[column], sample.weather)
