@@ -10,6 +10,10 @@
   there's no sea to bound, so a box on a coast gives the bound of its sea for all of its area. A
   harbor or a strait that the model calls land gets that bound too.
 - **Whose direction is it?** The spec gives each box one direction. It's where the wind blows from.
+- **Does every storm come before all fair weather?** Not quite. A box is judged by the total that it
+  overstates, in which a knot counts for more the higher the wind is. So of two like boxes the
+  stormy one is split first, but a large box of fair weather can come before a small stormy one
+  that's nearly exact. Reach does come strictly first.
 
 ## Rules that must always hold
 1. The wind and waves that the ship is shown are never lower than the forecast, anywhere in a box.

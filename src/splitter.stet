@@ -5,31 +5,81 @@ import ./cuts { Cut, Dimension, slice_count, slices, span_of }
 import ./encoder { Node, Split }
 import ./summary { Summary, Survey, Waste }
 
-pub type Splitter { pub readonly tree: List<Node>, candidates: Heap<Candidate> }
+// `wastes` has the waste that was measured for each node of the tree.
+pub type Splitter {
+  pub readonly tree: List<Node>,
+  candidates: Heap<Candidate>,
+  wastes: ProofOnly<List<Waste>>,
+}
+  claim @wastes.size == @tree.size
+  claim is_heap(@candidates.items(), is_more_urgent)
 
-// A box that isn't exact, and hasn't been split.
+  // The candidates are just the boxes that are waiting, once each.
+  claim every candidate in @candidates.items() {
+    candidate.at < @tree.size
+      and @is_waiting(candidate.at)
+      and candidate.waste == @wastes[candidate.at]
+      and @candidates.items().count_of(candidate) == 1
+  }
+  claim every at in 0..@tree.size {
+    if @is_waiting(at) {
+      @candidates.items().has(Candidate { at, waste: @wastes[at] })
+    }
+  }
+
+// Whether a box isn't exact, and hasn't been split.
+spec fn Splitter.is_waiting(self, at: Size) -> Bool {
+  at < @tree.size and at < @wastes.size and @tree[at].split is none and @wastes[at] != (0, 0)
+}
+
 type Candidate { at: Size, waste: Waste }
 
 fn is_more_urgent(a: Candidate, b: Candidate) -> Bool { (a.waste, b.at) > (b.waste, a.at) }
 
 pub fn Splitter.new(survey: Survey) -> Splitter {
-  var splitter = Splitter { tree: [], candidates: Heap() }
+  var splitter = Splitter { tree: [], candidates: Heap(), wastes: proof_only([]) }
   whole = survey.grid.coverage.extent()
   splitter.add_box(whole, survey.summarize(whole))
   splitter
 }
 
 fn Splitter.add_box(edit self, extent: Extent, summary: Summary) {
+  claim @tree == old @tree + [Node { extent, weather: summary.weather() }]
+  claim @wastes == old @wastes + [summary.waste()]
+
   waste = summary.waste()
   if waste != (0, 0) {
     @candidates.push(Candidate { at: @tree.size, waste }, is_more_urgent)
   }
 
   @tree.push(Node { extent, weather: summary.weather() })
+  @wastes = proof_only(@wastes + [waste])
 }
 
 // Returns false if every box is exact already.
 pub fn Splitter.split_next(edit self, survey: Survey) -> Bool {
+  claim if not result {
+    every at in 0..old @tree.size { not (old self).is_waiting(at) }
+  }
+
+  claim if result {
+    any at in 0..old @tree.size { (old self).is_waiting(at) and @tree[at].split is not none }
+  }
+
+  // No waiting box wastes more on its reachable cells than the one that's split, or as much on
+  // those and more on the rest.
+  claim every at in 0..old @tree.size {
+    if @tree[at] != (old @tree)[at] {
+      every other in 0..old @tree.size {
+        if (old self).is_waiting(other) {
+          (old @wastes)[other].0 < (old @wastes)[at].0
+            or ((old @wastes)[other].0 == (old @wastes)[at].0
+              and (old @wastes)[other].1 <= (old @wastes)[at].1)
+        }
+      }
+    }
+  }
+
   Candidate { at, waste } = @candidates.pop(is_more_urgent) else return false
   extent = @tree[at].extent
   Proposal { cut, first, second, .. } = best_cut(survey, extent, waste)

@@ -1,6 +1,7 @@
+import random
 import ./coverage { Axis, Cell, Coverage }
 import ./grid { Grid }
-import ./weather { Weather }
+import ./weather { Weather, land, unknown }
 
 // A row of cells with these wind levels.
 fn row_of(winds: [u8]) -> Grid {
@@ -48,4 +49,129 @@ test "when no cut helps at once, the box is halved" {
   var splitter = Splitter(survey)
   expect splitter.split_next(survey)
   expect splitter.tree[1..].map(node => node.extent.columns.length()) == [4, 4]
+}
+
+// A cell of a test's grid, with all that the order of splits depends on.
+type Spot { cell: Cell, weather: Weather, is_reachable: Bool }
+
+// Lists a block's cells in the order of a grid's.
+fn cells_of(sides: [Int]) -> List<Cell> {
+  List.filled_by(sides[0] * sides[1] * sides[2], at => Cell {
+    time: at / sides[2] / sides[1],
+    row: at / sides[2] % sides[1],
+    column: at % sides[2],
+  })
+}
+
+// Splits until every box is exact. Returns the tree, and its nodes in the order they were split.
+fn split_all(sides: [Int], spots: [Spot]) -> (List<Node>, List<Size>) {
+  axes = sides.map(cells => Axis { start: 0, step: 1, cells })
+  coverage = Coverage { hours: axes[0], latitudes: axes[1], longitudes: axes[2] }
+  grid = Grid { coverage, cells: spots.map(spot => spot.weather) }
+  is_reachable = spots.map(spot => spot.is_reachable)
+  survey = Survey(grid, is_reachable)
+  var splitter = Splitter(survey), order = List<Size>()
+  while splitter.split_next(survey) {
+    at = splitter.tree.find_where(node => node.split?.first_part == splitter.tree.size - 2)
+    order.push(at else panic("the newest parts have a parent"))
+  }
+
+  (copy splitter.tree, order)
+}
+
+// What it costs to show one level for another, where `scale` is 3 for wind and 1 for waves.
+fn plain_cost(shown: Int, actual: Int, scale: Int, hurricane: Int) -> Int {
+  cap = if shown == unknown { hurricane } else { 255 }
+  scale * (min(shown, cap).pow(2) - min(actual, cap).pow(2)) + shown - actual
+}
+
+// Works out a box's waste a cell at a time.
+fn plain_waste(box: Node, spots: [Spot]) -> Waste {
+  var reachable = 0, others = 0
+  for spot in spots.filter(each => box.extent.has(each.cell)) {
+    apart = (Int(box.weather.from) - spot.weather.from).abs()
+    cost = plain_cost(box.weather.wind, spot.weather.wind, 3, 40)
+      + plain_cost(box.weather.wave, spot.weather.wave, 1, 70)
+      + if box.weather.wind == unknown { 0 } else { 3 * min(apart, 16 - apart) * spot.weather.wind }
+    if spot.is_reachable and spot.weather.wave != land {
+      sharing = spots.count(each => each.is_reachable and each.cell.time == spot.cell.time)
+      reachable += cost * (65_536 / (sharing + 1) + 1)
+    } else {
+      others += cost
+    }
+  }
+
+  (reachable, others)
+}
+
+fn is_wrong_in_reach(box: Node, spots: [Spot]) -> Bool {
+  spots.any(spot => {
+    has_direction = spot.weather.wind != 0 and spot.weather.wind != unknown
+    shown = if has_direction {
+      box.weather
+    } else {
+      Weather { ..box.weather, from: spot.weather.from }
+    }
+
+    box.extent.has(spot.cell)
+      and spot.is_reachable
+      and spot.weather.wave != land
+      and shown != spot.weather
+  })
+}
+
+test "in any weather, the box that's split is the most wasteful, and reach comes first" (
+  seed: u32,
+) {
+  var rng = random.new(seed), spots = List<Spot>()
+  var sides: List<Int> = [1 + rng.below(3), 1 + rng.below(3), 1 + rng.below(11)]
+  rng.shuffle(edit sides)
+  for cell in cells_of(sides) {
+    wind = [unknown, 0].get(rng.below(30)) else u8(rng.below([4, 151][seed % 2]))
+    wave = [unknown, land, land].get(rng.below(30)) else u8(1 + rng.below([200, 3][seed / 2 % 2]))
+    weather = Weather { wind, wave, from: u8(rng.below([1, 16][seed / 4 % 2])) }
+    spots.push(Spot { cell, weather, is_reachable: rng.below(3) == 0 })
+  }
+
+  (tree, order) = split_all(sides, spots)
+  wastes = tree.map(node => plain_waste(node, spots))
+  is_wrong = tree.map(node => is_wrong_in_reach(node, spots))
+  var boxes: List<Size> = [0]
+  for done, at in order {
+    expect boxes.all(other => wastes[other] <= wastes[at])
+    expect is_wrong[at] or not boxes.any(other => is_wrong[other])
+    boxes.retain(other => other != at)
+    boxes.extend([2 * done + 1, 2 * done + 2])
+  }
+
+  expect boxes.all(at => wastes[at] == (0, 0))
+}
+
+test "of two boxes of a size, the stormy one is split first, in wind or waves, wherever it lies" {
+  (axis, stormy_half, is_wind) = (each(0..3), each(0..2), each(true, false))
+  storm = each(17, 40, 100)
+  var sides = [2, 2, 2]
+  sides[axis] = 4
+
+  // Each half is a checkerboard of two levels.
+  spots = cells_of(sides).map(cell => {
+    is_stormy = [cell.time, cell.row, cell.column][axis] / 2 == stormy_half
+    level = u8((if is_stormy { storm } else { 4 }) + (cell.time + cell.row + cell.column) % 2)
+    weather = if is_wind {
+      Weather { wind: level, wave: 1, from: 0 }
+    } else {
+      Weather { wind: 1, wave: level, from: 0 }
+    }
+
+    Spot { cell, weather, is_reachable: true }
+  })
+
+  (tree, order) = split_all(sides, spots)
+  for (size, each_half) in [(8, 1), (4, 2), (2, 4)] {
+    boxes = order
+      .map(at => tree[at])
+      .filter(box => spots.count(spot => box.extent.has(spot.cell)) == size)
+    expect boxes.map(box => max(box.weather.wind, box.weather.wave) >= storm)
+      == List.filled(each_half, true) + List.filled(each_half, false)
+  }
 }
