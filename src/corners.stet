@@ -124,22 +124,12 @@ pub proof fn a_part_is_on_the_grid(part: Coverage, forecast: Forecast) {
   require is_part_of(part, forecast.coverage)
   claim is_on_grid(part, forecast)
 
-  prove every hour in forecast.hours { is_on_line(part.hours, hour) } by {
-    shares_lines(part.hours, forecast.coverage.hours, hour)
-  }
-
   prove every sample in forecast.samples {
     is_on_line(part.latitudes, sample.latitude)
       and is_on_meridian(part.longitudes, sample.longitude)
   } by {
-    shares_lines(part.latitudes, forecast.coverage.latitudes, sample.latitude)
     shares_meridians(part.longitudes, forecast.coverage.longitudes, sample.longitude)
   }
-}
-
-proof fn shares_lines(part: Axis, whole: Axis, value: Int) {
-  require is_stretch_of(part, whole), is_on_line(whole, value)
-  claim is_on_line(part, value)
 }
 
 proof fn shares_meridians(part: Axis, whole: Axis, longitude: Int) {

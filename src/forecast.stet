@@ -173,9 +173,8 @@ fn distinct_values(samples: [Sample], value_of: fn(Sample) -> i32) -> List<Int> 
   claim every sample in samples { result.has(value_of(sample)) }
 
   var values = Set<Int>(), previous: i32? = none
-  for at, sample in samples {
+  for sample in samples {
     invariant if previous is some(value) { values.has(value) }
-    invariant every earlier in samples[..at] { values.has(value_of(earlier)) }
 
     if value_of(sample) != previous { values.add(value_of(sample)) }
     previous = value_of(sample)
@@ -191,15 +190,9 @@ fn axis_through(values: [Int]) -> Axis {
 
   var step = 0
   for at, value in values {
-    invariant step >= 0
     invariant every earlier in values[..at] { divides(step, earlier - values[0]) }
 
-    finer = step.gcd(value - values[0])
-    prove every earlier in values[..at] { divides(finer, earlier - values[0]) } by {
-      divides_in_turn(finer, step, earlier - values[0])
-    }
-
-    step = finer
+    step = step.gcd(value - values[0])
   }
 
   Axis { start: values[0], step, cells: (values[values.size - 1] - values[0]) / step }
@@ -207,11 +200,6 @@ fn axis_through(values: [Int]) -> Axis {
 
 spec fn divides(divisor: Int, number: Int) -> Bool {
   if divisor == 0 { number == 0 } else { number.floor_mod(divisor) == 0 }
-}
-
-proof fn divides_in_turn(a: Int, b: Int, c: Int) {
-  require a >= 0, b >= 0, divides(a, b), divides(b, c)
-  claim divides(a, c)
 }
 
 // A forecast that goes all the way around also has a cell from its last longitude to its first.

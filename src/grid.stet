@@ -34,6 +34,8 @@ pub fn Grid.of(forecast: Forecast, coverage: Coverage, max_gap: Int) -> Grid {
   spec map_size = coverage.latitudes.cells * coverage.longitudes.cells
   for time in 0..coverage.hours.cells {
     invariant cells.size == time * map_size
+
+    // The cells of all the earlier times bound their corners.
     invariant every cell: Cell {
       if coverage.extent().has(cell) and cell.time < time {
         bounds_forecast(
@@ -47,12 +49,9 @@ pub fn Grid.of(forecast: Forecast, coverage: Coverage, max_gap: Int) -> Grid {
     }
 
     after = hours.partition_point(hour => hour <= coverage.hours.edge(time))
-    prove 1 <= after < hours.size
     prove hours[after - 1] == forecast.hours[first + after - 1]
       and hours[after] == forecast.hours[first + after]
-    prove coverage.hours.edge(time) + coverage.hours.step <= hours[after] by {
-      next_line_is_a_step_on(coverage.hours, time, hours[after])
-    }
+    prove coverage.hours.edge(time) + coverage.hours.step <= hours[after]
 
     map = if hours[after] - hours[after - 1] > max_gap {
       List.filled(layout.map_size(coverage), unknown_weather)
@@ -87,11 +86,6 @@ spec fn place_on_map(coverage: Coverage, cell: Cell) -> Int {
   }
 
   cell.row * coverage.longitudes.cells + cell.column
-}
-
-proof fn next_line_is_a_step_on(axis: Axis, index: Index, value: Int) {
-  require is_on_line(axis, value), axis.edge(index) < value
-  claim axis.edge(index) + axis.step <= value
 }
 
 // The weather at each of a coverage's grid points at one time, by row and then column.
@@ -131,7 +125,6 @@ fn point_layers(samples: [Sample], coverage: Coverage, hours: [Int]) -> List<Lay
   empty = List.filled(latitudes.cells + 1, List.filled(longitudes.cells + 1, unknown_weather))
   var layers = List.filled(hours.size, empty)
   for done, sample in samples {
-    invariant layers.size == hours.size
     invariant every at in 0..hours.size {
       is_layer_of(layers[at], samples[..done], coverage, hours[at])
     }
@@ -242,17 +235,7 @@ fn cells_between(before: Layer, after: Layer, coverage: Coverage) -> List<Weathe
   }
 
   var cells = List<Weather>()
-  for row in 0..coverage.latitudes.cells {
-    invariant cells.size == row * coverage.longitudes.cells
-    invariant every done in 0..row {
-      every column in 0..coverage.longitudes.cells {
-        bounds_square(cells[done * coverage.longitudes.cells + column], before, done, column)
-          and bounds_square(cells[done * coverage.longitudes.cells + column], after, done, column)
-      }
-    }
-
-    cells.append(row_between(before, after, row, coverage))
-  }
+  for row in 0..coverage.latitudes.cells { cells.append(row_between(before, after, row, coverage)) }
 
   cells
 }

@@ -98,9 +98,7 @@ inline fn parse_short(text: [u8]) -> Int? {
   }
 
   size = Int(digits) * Int(try place_values.get(places else 0))
-  prove size == times_ten_to(digits, 6 - (places else 0)) by { cases places else 0 }
-  prove unsigned[..unsigned.size] == unsigned
-  prove size == unsigned_millionths(unsigned)
+  prove size == times_ten_to(digits, 6 - (places else 0))
   if is_negative { -size } else { size }
 }
 
@@ -112,14 +110,13 @@ fn parse_any(text: [u8]) -> Int? {
 
   // The number is `digits` times ten to the `scale`, in millionths, and a little more if inexact.
   var digits = 0, scale = 6, is_inexact = false, has_digit = false, has_point = false
-  spec var dropped = 0
-  spec var end = 0
+  spec var dropped = 0  // the digits that there was no room for
+  spec var end = 0      // where the exponent begins
   for at, byte in unsigned {
     invariant end == at and every i in 0..at { unsigned[i] != 'e' and unsigned[i] != 'E' }
     invariant has_point == unsigned[..at].has('.')
     invariant scale == 6 - places_in(unsigned[..at]) + dropped
     invariant dropped >= 0 and (dropped == 0 or digits >= 10 * largest)
-    invariant if dropped == 0 { not is_inexact }
     invariant times_ten_to(digits_in(unsigned[..at]), -dropped) == digits + Int(is_inexact)
     invariant times_ten_to(digits_in(unsigned[..at]) + 1, -dropped) == digits + 1
 
@@ -153,9 +150,6 @@ fn parse_any(text: [u8]) -> Int? {
     rounds_up_in_two_steps(digits_in(unsigned[..end]), -dropped, scale)
   }
 
-  prove if scale > 0 { dropped == 0 }
-  prove end == (unsigned.find_where(byte => byte == 'e' or byte == 'E') else unsigned.size)
-  prove size == unsigned_millionths(unsigned)
   if is_negative { -size } else { size }
 }
 

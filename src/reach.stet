@@ -57,8 +57,6 @@ pub fn find(voyage: Voyage, forecast: Coverage) -> Reach? {
   reach = Reach { coverage, is_reachable: marks(visits, coverage, block, forecast) }
   prove every cell: Cell {
     if has_cell(visits, cell) { is_marked(reach, forecast, cell) }
-  } by {
-    moved_cell_is_marked(reach, forecast, block, cell)
   }
 
   reach
@@ -133,30 +131,6 @@ fn moved(cell: Cell, block: Extent, forecast: Coverage) -> Cell {
   }
 }
 
-proof fn moved_cell_is_marked(reach: Reach, forecast: Coverage, block: Extent, cell: Cell) {
-  require forecast.extent().has(cell), block.times.has(cell.time), block.rows.has(cell.row)
-  require block.columns.low < forecast.longitudes.cells,
-    block.columns.length() <= forecast.longitudes.cells
-  require block.columns.has(cell.column)
-    or (block.columns.has(cell.column + forecast.longitudes.cells)
-      and forecast.longitudes.cells * forecast.longitudes.step == full_circle)
-  require is_cropped(reach.coverage.hours, forecast.hours, block.times)
-  require is_cropped(reach.coverage.latitudes, forecast.latitudes, block.rows)
-  require reach.coverage.longitudes.start
-    == forecast.longitudes.edge(block.columns.low) % full_circle
-  require reach.coverage.longitudes.step == forecast.longitudes.step,
-    reach.coverage.longitudes.cells == block.columns.length()
-  require is_set(reach.is_reachable, reach.coverage, moved(cell, block, forecast))
-  claim is_marked(reach, forecast, cell)
-
-  prove reach.coverage.extent().has(moved(cell, block, forecast))
-  prove is_same_cell(reach.coverage, moved(cell, block, forecast), forecast, cell)
-}
-
-spec fn is_cropped(part: Axis, whole: Axis, span: Span) -> Bool {
-  part.start == whole.edge(span.low) and part.step == whole.step and part.cells == span.length()
-}
-
 // Returns whether each cell of the coverage, which is this block of the forecast, has a visit.
 fn marks(visits: [Visit], coverage: Coverage, block: Extent, forecast: Coverage) -> List<Bool> {
   claim every cell: Cell {
@@ -169,14 +143,6 @@ fn marks(visits: [Visit], coverage: Coverage, block: Extent, forecast: Coverage)
 
   var flags = List.filled(layout.cell_count(coverage), false)
   for done, visit in visits {
-    invariant every cell: Cell {
-      if has_cell(visits[..done], cell) {
-        block.times.low <= cell.time
-          and block.rows.low <= cell.row
-          and is_set(flags, coverage, moved(cell, block, forecast))
-      }
-    }
-
     for time in visit.times.low..visit.times.high {
       invariant every cell: Cell {
         if has_cell(visits[..done], cell)

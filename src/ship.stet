@@ -41,7 +41,6 @@ fn print_readings(chart: Chart, track: Track, interval: Int) {
   track.each_reading(chart, interval, reading => {
     line = reading_line(reading)
     prove reading.weather == chart.weather_at(reading.minute, reading.position)
-    prove tells_weather_at(line, chart, reading.minute, reading.position)
     Console.print(line)
   })
 }
@@ -76,11 +75,7 @@ fn print_boxes(chart: Chart) {
       and shows(line, box.weather)
   }
 
-  for at, box in chart.boxes {
-    invariant Console.print.calls.size == at
-
-    Console.print(box_line(chart.coverage, box))
-  }
+  for box in chart.boxes { Console.print(box_line(chart.coverage, box)) }
 }
 
 fn read_chart(message: cli.File) -> Chart {

@@ -130,8 +130,6 @@ pub fn Track.each_reading(self, chart: Chart, interval: Int, report: fn(Reading)
   arrival = @arrivals[@arrivals.size - 1]
   var reading = look_up(chart, departure, @position_at(departure)), shown: Weather? = none
   while reading.minute < arrival {
-    invariant is_read_from(reading, chart)
-
     since_regular = (reading.minute - departure) % interval
     if since_regular == 0 or reading.weather != shown { report(reading) }
     next_regular = min(reading.minute - since_regular + interval, arrival)
