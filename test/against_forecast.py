@@ -84,15 +84,16 @@ def check_track():
 
     covers, _, *lines = run("show message track.csv --every 1").splitlines()
     assert covers == "Covers 2027-01-07T00:00Z to 2027-01-09T06:00Z, 38.00N to 44.00N, 169.00E east to 169.00W.", covers
-    known = 0
+    known, last_hour = 0, None
     for line in lines:
         time, lat, lon = line.split()[:3]
         hour, lat, lon = hour_of(time), angle_of(lat), angle_of(lon) % 360
         if not (0 <= hour <= 54 and 38 <= lat <= 44 and 169 <= lon <= 191):
             assert bounds_of(line) == [None, None], line
-        elif hour.is_integer():  # These are waypoints, so their printed positions are exact.
+        elif hour.is_integer():  # These are waypoints or cells' edges, so rounding can't put them in another cell.
             check(bounds_of(line), (hour, hour), (lat, lat), (lon, lon), line)
-            known += bounds_of(line)[0] is not None
+            known += bounds_of(line)[0] is not None and hour != last_hour
+        last_hour = hour
     return known
 
 
