@@ -25,6 +25,9 @@
 5. Every place where the ship could be, at any hour and at any speed in the range, counts as
    reachable.
 6. Detail goes to where the ship could be before anywhere else, and to storms before fair weather.
+7. A message's bytes never change their meaning unless the format's name changes too, so a ship with
+   an older program refuses a message that it would misread.
+8. `show` has a line for all the weather that a track passes through, however briefly.
 
 ## Other rules
 - The speeds are made good along the route. The ship could be anywhere within the corridor of the
@@ -51,6 +54,8 @@
   codes for missing data. A wind speed needs a direction.
 - Positions are rounded to a second of arc. A forecast whose rows fill less than about a hundredth
   of their grid is refused as unevenly spaced.
+- Positions are printed to a hundredth of a degree, so a printed edge can be 0.3 miles from the true
+  one. Lookups use the true one.
 - `show` prints a change in the weather at the first whole minute that the ship is in it. Weather
   that it enters and leaves between two minutes gets a line too, with the earlier minute and the
   place where it's entered. So several lines may have the same time.
