@@ -14,7 +14,9 @@ import ./words {
 }
 
 pub fn show(message: cli.File, track_file: cli.File, options: ShowOptions) {
+  // Below the two headings, all that's printed is readings of the message that was read.
   claim if succeeds { print_readings called }
+  claim after print_readings(_, _, _) returned _ { Console.print never called }
   claim before print_readings(shown, _, _) {
     Console.print.calls.size == 2
       and any read_chart(file) returned chart { file == message and shown == chart }
@@ -52,7 +54,9 @@ spec fn tells_weather_at(line: [u8], chart: Chart, minute: Minute, position: Pos
 }
 
 pub fn list_boxes(message: cli.File) {
+  // Below the two headings, all that's printed is the boxes of the message that was read.
   claim if succeeds { print_boxes called }
+  claim after print_boxes(_) returned _ { Console.print never called }
   claim before print_boxes(shown) {
     Console.print.calls.size == 2
       and any read_chart(file) returned chart { file == message and shown == chart }

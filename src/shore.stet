@@ -30,8 +30,9 @@ pub fn pack(files: Files, options: PackOptions) {
   }
 
   // Detail goes where the ship could be at the speeds that the operator gave.
-  claim before reach.find(voyage, _) {
-    voyage.departure == options.depart.minute
+  claim before reach.find(voyage, searched) {
+    (any read_forecast(_) returned forecast { searched == forecast.coverage })
+      and voyage.departure == options.depart.minute
       and identical(voyage.slowest, options.slowest)
       and identical(voyage.fastest, options.fastest)
       and identical(voyage.corridor, options.corridor)
