@@ -80,6 +80,30 @@ test "pack says which file has a mistake" with scenarios {
   })
 }
 
+// One time of a forecast that has a single cell.
+fn one_time(hour: Str, weather: Str) -> Text {
+  rows = ["0,0", "0,1", "1,0", "1,1"].map(place => "2027-01-07T{hour}:00Z,{place},{weather}\n")
+  "time,lat,lon,wind_kt,wind_from,wave_m\n" + rows.join("")
+}
+
+// Packs a breeze at 00:00 and 06:00, and a file that's meant to have the weather at 03:00.
+fn pack_between_breezes(middle: Str) -> CommandResult {
+  write_file("00.csv", one_time("00", "10,270,1"))
+  write_file("03.csv", middle)
+  write_file("06.csv", one_time("06", "10,270,1"))
+  run_command("pack 00.csv 03.csv 06.csv {voyage} --max-bytes 100 --out message")
+}
+
+test "a forecast file that failed to download is refused" with scenarios {
+  with_tool(() => {
+    for text in ["", "<html>404 Not Found</html>\n", "time,lat,lon,wind_kt,wind_from,wave_m\n"] {
+      expect pack_between_breezes(text) == refusal(1, "03.csv: there are no rows of forecast")
+    }
+
+    expect read_file_bytes("message") is none
+  })
+}
+
 test "pack refuses impossible options, and won't overwrite an input" with scenarios {
   with_tool(() => {
     for option in [
