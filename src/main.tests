@@ -104,6 +104,20 @@ test "a forecast file that failed to download is refused" with scenarios {
   })
 }
 
+test "wherever a storm's file is cut short, the ship isn't shown a breeze" with scenarios {
+  storm = one_time("03", "80,270,12")
+  size = each(0..=storm.size)
+  with_tool(() => {
+    packed = pack_between_breezes(storm[..size])
+    if size >= storm.size - 1 { expect packed.exit_code == 0 }
+    if packed.exit_code == 1 { return }
+    [_, _, box] = run_command("boxes message").stdout.lines() else panic("there's one box")
+    expect box.ends_with("80 kt     12.0 m")
+      or box.ends_with("80 kt    unknown")
+      or box.ends_with("unknown    unknown")
+  })
+}
+
 test "pack refuses impossible options, and won't overwrite an input" with scenarios {
   with_tool(() => {
     for option in [

@@ -96,13 +96,25 @@ fn read_forecast(files: [cli.File]) -> Forecast {
 
   var samples = List<Sample>()
   for file in files {
-    var reader = SampleReader.new()
-    io.reader(file.path()).each_line(line => {
-      if reader.read(line) is some(sample) { samples.push(sample) }
-    }) catch BadInput(e) {
-      fail e.in_file(file.text())
-    }
+    add_samples(edit samples, file) catch BadInput(e) { fail e.in_file(file.text()) }
   }
 
   Forecast.of(samples)
+}
+
+fn add_samples(edit samples: List<Sample>, file: cli.File) {
+  // A file never passes for read without adding to the forecast.
+  claim if succeeds { samples.size > old samples.size }
+
+  claim every earlier in old samples { samples.has(earlier) }
+  claim if succeeds {
+    every SampleReader.read(_, _) returned row {
+      if row is some(sample) { samples.has(sample) }
+    }
+  }
+
+  var reader = SampleReader.new()
+  io.reader(file.path()).each_line(line => {
+    if reader.read(line) is some(sample) { samples.push(sample) }
+  })
 }
