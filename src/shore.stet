@@ -113,8 +113,12 @@ fn add_samples(edit samples: List<Sample>, file: cli.File) {
     }
   }
 
+  size_before = samples.size
   var reader = SampleReader.new()
   io.reader(file.path()).each_line(line => {
     if reader.read(line) is some(sample) { samples.push(sample) }
   })
+
+  // Skipping it could lose a whole time, and the times on each side would hide the gap.
+  if samples.size == size_before { fail BadInput { problem: "there are no rows of forecast" } }
 }
