@@ -30,6 +30,21 @@ test "a hurricane is split before a breeze" {
   expect winds_after(2, [5, 7, 45, 70], [true; 4]) == [7, 7, 45, 70]
 }
 
+test "a hurricane that a hole makes unknown is shown before a breeze that one does" {
+  (west, east) = each((u8(50), u8(5)), (u8(5), u8(50)))
+  winds = [[unknown], List.filled(8, west), List.filled(8, east), [unknown]].join([])
+  for splits in 1..=4 {
+    shown = winds_after(splits, winds, [true; 18])
+    (in_hurricane, in_breeze) = if west > east {
+      (shown[4], shown[13])
+    } else {
+      (shown[13], shown[4])
+    }
+
+    expect in_hurricane == 50 or in_breeze == unknown
+  }
+}
+
 test "a reachable breeze is split before a hurricane that's out of reach" {
   is_reachable = [true, true, false, false]
   expect winds_after(2, [2, 3, 20, 60], is_reachable) == [2, 3, 60, 60]
