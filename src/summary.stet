@@ -73,6 +73,15 @@ pub proof fn storms_cost_more(fair: Level, stormy: Level, too_many: Level, other
   danger_is_a_square(stormy + too_many)
 }
 
+// So does hiding them in a box that's unknown.
+pub proof fn hidden_storms_cost_more(fair: Level, stormy: Level, other: Weather) {
+  require fair < stormy < unknown
+  claim cost(Weather { ..other, wind: unknown }, Weather { ..other, wind: stormy })
+    > cost(Weather { ..other, wind: unknown }, Weather { ..other, wind: fair })
+  claim cost(Weather { ..other, wave: unknown }, Weather { ..other, wave: stormy })
+    > cost(Weather { ..other, wave: unknown }, Weather { ..other, wave: fair })
+}
+
 proof fn danger_is_a_square(level: Level) {
   claim wind_danger[level] + wind_beyond(level) == 3 * level * level + level
   claim wave_danger[level] + wave_beyond(level) == level * level + level

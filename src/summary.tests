@@ -1,3 +1,4 @@
+import random
 import ./coverage { Axis, Coverage }
 
 const breeze = Weather { wind: 5, wave: 5, from: 2 }
@@ -40,6 +41,27 @@ test "so does a level too many in the worst wind and waves, however far past hur
   low = summary_of([breeze, Weather { ..breeze, wave: 6 }], [true; 2]).waste()
   high = [Weather { ..breeze, wave: level }, Weather { ..breeze, wave: level + 1 }]
   expect summary_of(high, [true; 2]).waste() > low
+}
+
+test "a box matters more if all its wind or waves are raised, with or without holes" (seed: u32) {
+  var rng = random.new(seed), levels = List<Level>()
+  for _ in 0..2 + rng.below(6) {
+    levels.push(if rng.below(4) == 0 { unknown } else { u8(1 + rng.below(75)) })
+  }
+
+  if levels.all(level => level == levels[0]) { return }  // It's exact.
+  rise = u8(1 + rng.below(75))
+  (is_wind, is_reachable) = (each(true, false), List.filled(levels.size, each(true, false)))
+  wastes = [0, rise].map(more => {
+    cells = levels.map(level => {
+      raised = if level == unknown { unknown } else { level + more }
+      if is_wind { Weather { ..breeze, wind: raised } } else { Weather { ..breeze, wave: raised } }
+    })
+
+    summary_of(cells, is_reachable).waste()
+  })
+
+  expect wastes[1] > wastes[0]
 }
 
 test "a hole in the forecast doesn't outweigh a hurricane" {
