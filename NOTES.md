@@ -43,8 +43,9 @@
 - One unknown cell makes its whole box unknown, for wind or for waves.
 - Bytes that are left once the reachable cells are exact go to the other cells. A message stops
   short of its limit when every cell is exact.
-- A level too many matters more the higher the wind or the waves are, with no ceiling. A box that's
-  unknown counts about as much as one at 80 knots or 14 m, so that a hole can't take all the bytes.
+- A level too many matters more the higher the wind or the waves are, with no ceiling. Weather
+  that a hole makes unknown counts as all of its own danger plus that of 80 knots or 14 m. So hidden
+  storms are uncovered before hidden fair weather, but a hole can't take all the bytes.
 - A box's direction is one of 16 compass points, and fits its reachable cells if it has any.
 - Forecast times are on the hour, from 1970 on, and may be unevenly spaced. Between two that are
   more than `--max-gap` hours apart (6 by default), the weather is unknown.

@@ -39,13 +39,13 @@ fn refusal(exit_code: u8, problem: Str) -> CommandResult {
 test "pack saves a message, and says what's in it" with scenarios {
   with_tool(() => {
     expect run_command(pack) == CommandResult {
-      stdout: "Packed 3 boxes into 27 bytes.\n"
+      stdout: "Packed 3 boxes into 28 bytes.\n"
         + "Covers 2027-01-07T00:00Z to 2027-01-07T12:00Z, 0.00N to 1.00N, 0.00E east to 4.00E.\n"
         + "Where the ship could be, wind is overstated by 0.0 kt on average,\n"
         + "and waves are overstated by 0.00 m on average, but unknown in 15% of the cells.\n",
     }
 
-    expect read_file_bytes("message")?.size == 27
+    expect read_file_bytes("message")?.size == 28
   })
 }
 

@@ -96,8 +96,12 @@ fn split_all(sides: [Int], spots: [Spot]) -> (List<Node>, List<Size>) {
 
 // What it costs to show one level for another, where `scale` is 3 for wind and 1 for waves.
 fn plain_cost(shown: Int, actual: Int, scale: Int, hurricane: Int) -> Int {
-  cap = if shown == unknown { hurricane } else { 255 }
-  scale * (min(shown, cap).pow(2) - min(actual, cap).pow(2)) + shown - actual
+  if shown == actual { return 0 }
+  if shown == unknown {
+    return scale * (hurricane.pow(2) + actual.pow(2)) + hurricane + actual
+  }
+
+  scale * (shown.pow(2) - actual.pow(2)) + shown - actual
 }
 
 // Works out a box's waste a cell at a time.

@@ -23,28 +23,27 @@ pub fn Survey.new(grid: Grid, is_reachable: [Bool]) -> Survey {
   Survey { grid, is_reachable, weights }
 }
 
-// Danger grows with the square of a level, so a knot too many matters more in a storm. But a hole
-// in the forecast has the top level, and would take all the bytes. So the growth past hurricane
-// force is added up apart, and counts only in a box that's known.
-const hurricane_wind = 40
-const hurricane_wave = 70
-const wind_danger = List.filled_by(256, level => 3 * min(level, hurricane_wind).pow(2) + level)
-const wave_danger = List.filled_by(256, level => min(level, hurricane_wave).pow(2) + level)
-
-fn danger(wind: Level, wave: Level) -> Int { wind_danger[wind] + wave_danger[wave] }
-
-fn wind_beyond(level: Level) -> Int {
-  3 * max(Int(level) * level - hurricane_wind * hurricane_wind, 0)
+// `hurricane` is the level of 80 knots or 14 m.
+table Measure | scale: Int | hurricane: Level {
+  wind        | 3          | 40
+  wave        | 1          | 70
 }
 
-fn wave_beyond(level: Level) -> Int { max(Int(level) * level - hurricane_wave * hurricane_wave, 0) }
+// Danger grows with the square of a level, so a knot too many matters more in a storm.
+inline fn Measure.danger(self, level: Level) -> Int { @scale * level * level + level }
+
+// What it costs to show a bound for a level. To show it as unknown costs all the danger that's
+// hidden, and as much again as a hurricane's, since the ship has to allow for one. That's far less
+// than `unknown` would cost as a level, so a hole in the forecast can't take all the bytes.
+spec fn Measure.cost(self, bound: Level, level: Level) -> Int {
+  if level == unknown { return 0 }
+  if bound == unknown { return @danger(@hurricane) + @danger(level) }
+  @danger(bound) - @danger(level)
+}
 
 // What it costs to show a bound for a cell, apart from its direction.
 spec fn cost(bound: Weather, cell: Weather) -> Int {
-  danger(bound.wind, bound.wave)
-    - danger(cell.wind, cell.wave)
-    + (if bound.wind == unknown { 0 } else { wind_beyond(bound.wind) - wind_beyond(cell.wind) })
-    + (if bound.wave == unknown { 0 } else { wave_beyond(bound.wave) - wave_beyond(cell.wave) })
+  Measure.wind.cost(bound.wind, cell.wind) + Measure.wave.cost(bound.wave, cell.wave)
 }
 
 // Any wind or waves that a bound overstates have a cost.
@@ -52,11 +51,6 @@ pub proof fn overstating_is_never_free(bound: Weather, cell: Weather) {
   require bound.bounds(cell)
   claim cost(bound, cell) >= 0
   claim (cost(bound, cell) == 0) == (bound.wind == cell.wind and bound.wave == cell.wave)
-
-  danger_is_a_square(bound.wind)
-  danger_is_a_square(bound.wave)
-  danger_is_a_square(cell.wind)
-  danger_is_a_square(cell.wave)
 }
 
 // Overstating by the same amount costs more where the wind or the waves are higher.
@@ -66,11 +60,6 @@ pub proof fn storms_cost_more(fair: Level, stormy: Level, too_many: Level, other
     > cost(Weather { ..other, wind: fair + too_many }, Weather { ..other, wind: fair })
   claim cost(Weather { ..other, wave: stormy + too_many }, Weather { ..other, wave: stormy })
     > cost(Weather { ..other, wave: fair + too_many }, Weather { ..other, wave: fair })
-
-  danger_is_a_square(fair)
-  danger_is_a_square(stormy)
-  danger_is_a_square(fair + too_many)
-  danger_is_a_square(stormy + too_many)
 }
 
 // So does hiding them in a box that's unknown.
@@ -82,39 +71,41 @@ pub proof fn hidden_storms_cost_more(fair: Level, stormy: Level, other: Weather)
     > cost(Weather { ..other, wave: unknown }, Weather { ..other, wave: fair })
 }
 
-proof fn danger_is_a_square(level: Level) {
-  claim wind_danger[level] + wind_beyond(level) == 3 * level * level + level
-  claim wave_danger[level] + wave_beyond(level) == level * level + level
-  claim wind_danger[level] == 3 * min(level, 40) * min(level, 40) + level
-  claim wave_danger[level] == min(level, 70) * min(level, 70) + level
-}
-
 // What it costs to be one compass point off, for each level of wind.
 const cost_of_turn = 3
 
+// Weighted sums for wind or for waves, over the cells in which that's known.
+type Sums { weight: Int = 0, danger: Int = 0 }
+
+inline fn Sums.add_level(edit self, measure: Measure, level: Level, weight: Int) {
+  if level == unknown { return }
+  @weight += weight
+  @danger += weight * measure.danger(level)
+}
+
+fn Sums.plus(self, other: Sums) -> Sums {
+  Sums { weight: @weight + other.weight, danger: @danger + other.danger }
+}
+
+fn Sums.waste(self, measure: Measure, bound: Level) -> Int {
+  if bound == unknown { return @weight * measure.danger(measure.hurricane) + @danger }
+  @weight * measure.danger(bound) - @danger
+}
+
 // Weighted sums over some cells. `winds` has the strength of the wind from each direction.
 type Tally {
-  weight: Int = 0,
-  danger: Int = 0,
-  wind_beyond: Int = 0,
-  wave_beyond: Int = 0,
+  wind: Sums = Sums {},
+  wave: Sums = Sums {},
   winds: [Int; compass_points] = [0; compass_points],
 }
 
 // The weighted cost of showing one bound for all of a tally's cells.
 spec fn total_cost(tally: Tally, bound: Weather) -> Int {
-  tally.weight * danger(bound.wind, bound.wave)
-    - tally.danger
-    + (if bound.wind == unknown {
-      0
-    } else {
-      tally.weight * wind_beyond(bound.wind) - tally.wind_beyond
-    })
-    + (if bound.wave == unknown {
-      0
-    } else {
-      tally.weight * wave_beyond(bound.wave) - tally.wave_beyond
-    })
+  summed_cost(tally.wind, :wind, bound.wind) + summed_cost(tally.wave, :wave, bound.wave)
+}
+
+spec fn summed_cost(sums: Sums, measure: Measure, bound: Level) -> Int {
+  sums.weight * measure.cost(bound, 0) + if bound == unknown { sums.danger } else { -sums.danger }
 }
 
 inline fn Tally.add_cell(edit self, cell: Weather, weight: Int) {
@@ -122,10 +113,8 @@ inline fn Tally.add_cell(edit self, cell: Weather, weight: Int) {
     total_cost(self, bound) == total_cost(old self, bound) + weight * cost(bound, cell)
   }
 
-  @weight += weight
-  @danger += weight * danger(cell.wind, cell.wave)
-  if cell.wind > hurricane_wind { @wind_beyond += weight * wind_beyond(cell.wind) }
-  if cell.wave > hurricane_wave { @wave_beyond += weight * wave_beyond(cell.wave) }
+  @wind.add_level(:wind, cell.wind, weight)
+  @wave.add_level(:wave, cell.wave, weight)
   if cell.wind != unknown { @winds[cell.from] += weight * cell.wind }
 }
 
@@ -134,10 +123,8 @@ fn Tally.add(edit self, other: Tally) {
     total_cost(self, bound) == total_cost(old self, bound) + total_cost(other, bound)
   }
 
-  @weight += other.weight
-  @danger += other.danger
-  @wind_beyond += other.wind_beyond
-  @wave_beyond += other.wave_beyond
+  @wind = @wind.plus(other.wind)
+  @wave = @wave.plus(other.wave)
   for point in 0..compass_points { @winds[point] += other.winds[point] }
 }
 
@@ -166,9 +153,7 @@ fn Tally.waste(self, bound: Weather) -> Int {
     == total_cost(self, bound)
       + if bound.wind == unknown { 0 } else { cost_of_turn * @misdirection(bound.from) }
 
-  var excess = @weight * danger(bound.wind, bound.wave) - @danger
-  if bound.wind != unknown { excess += @weight * wind_beyond(bound.wind) - @wind_beyond }
-  if bound.wave != unknown { excess += @weight * wave_beyond(bound.wave) - @wave_beyond }
+  excess = @wind.waste(:wind, bound.wind) + @wave.waste(:wave, bound.wave)
   if bound.wind == unknown { excess } else { excess + cost_of_turn * @misdirection(bound.from) }
 }
 
