@@ -57,6 +57,11 @@ test "a grid may cross Greenwich, or go all the way around" {
     == Axis { start: 0, step: 90 * degree, cells: 4 }
 }
 
+test "a grid may go nearly around, in steps that don't divide the circle" {
+  expect coverage_of([0, 1], [0, 1], List.filled_by(52, at => i32(7 * at))).longitudes
+    == Axis { start: 0, step: 7 * degree, cells: 51 }
+}
+
 test "rows that make no cells, or no even grid, are refused" {
   expect coverage_of([0], [0, 900], [0, 1]) fails BadInput { .. }
   expect coverage_of([0, 3], [0, 900, 1801], [0, 1]) fails BadInput { .. }
