@@ -1,3 +1,4 @@
+import random
 import ./coverage { degree }
 
 fn read_row(row: Str) -> Sample? {
@@ -60,6 +61,60 @@ test "a grid may cross Greenwich, or go all the way around" {
 test "a grid may go nearly around, in steps that don't divide the circle" {
   expect coverage_of([0, 1], [0, 1], List.filled_by(52, at => i32(7 * at))).longitudes
     == Axis { start: 0, step: 7 * degree, cells: 51 }
+}
+
+test "any evenly spaced grid is found, wherever it starts and however far around it goes" (
+  seed: u32,
+) {
+  var rng = random.new(seed), samples = List<Sample>()
+  step = [degree + rng.below(60 * degree), (1 + rng.below(60)) * degree][rng.below(2)]
+  most = (full_circle - 1) / step
+  longitudes = Axis {
+    start: rng.below(full_circle),
+    step,
+    cells: [most, 1 + rng.below(most)][rng.below(2)],
+  }
+
+  latitudes = Axis {
+    start: -rng.below(90 * degree),
+    step: 1 + rng.below(degree),
+    cells: 1 + rng.below(2),
+  }
+
+  hours = Axis { start: rng.below(1000), step: 1 + rng.below(6), cells: 1 + rng.below(2) }
+
+  // A meridian may have no rows, as if it were all land.
+  skipped = if longitudes.cells > 4 and rng.below(2) == 0 {
+    2 + rng.below(longitudes.cells - 3)
+  } else {
+    -1
+  }
+
+  for time in 0..=hours.cells {
+    for row in 0..=latitudes.cells {
+      for column in 0..=longitudes.cells {
+        if column == skipped { continue }
+        samples.push(Sample {
+          hour: i32(hours.edge(time)),
+          latitude: i32(latitudes.edge(row)),
+          longitude: i32(longitudes.edge(column) % full_circle),
+          weather: weather.unknown_weather,
+        })
+      }
+    }
+  }
+
+  found = Forecast.of(samples).coverage
+  expect found.hours == hours and found.latitudes == latitudes
+  room = full_circle - longitudes.cells * step
+  if room == step and skipped < 0 {
+    expect found.longitudes == Axis { start: longitudes.start % step, step, cells: most + 1 }
+  } else if skipped >= 0 and (room == step or room == 2 * step) {
+    // It may as well begin after the meridian that has no rows.
+    expect found.longitudes.step == step and found.longitudes.cells == most - 1
+  } else {
+    expect found.longitudes == longitudes
+  }
 }
 
 test "rows that make no cells, or no even grid, are refused" {
