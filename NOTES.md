@@ -55,6 +55,8 @@
   codes for missing data. A wind speed needs a direction.
 - Positions are rounded to a second of arc. A forecast whose rows fill less than about a hundredth
   of their grid is refused as unevenly spaced.
+- A grid whose step doesn't divide 360° isn't joined up, so the strip between its last longitude and
+  its first is unknown.
 - Positions are printed to a hundredth of a degree, so a printed edge can be 0.3 miles from the true
   one. Lookups use the true one.
 - `show` prints a change in the weather at the first whole minute that the ship is in it. Weather

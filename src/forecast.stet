@@ -207,11 +207,29 @@ fn axis_around(longitudes: [Int]) -> Axis {
   claim every longitude in longitudes { is_on_meridian(result, longitude) }
   claim result.cells * result.step <= full_circle
 
-  (west, _) = layout.shortest_arc(longitudes, full_circle)
-  axis = axis_through(longitudes.map(east => west + (east - west).floor_mod(full_circle)).sorted())
+  // It needn't begin after the widest gap. Steps of 0.7° from 0° end at 359.8°, and leave the
+  // narrowest. So each size of gap is tried, to find the axis with the fewest cells.
+  var axis = axis_from(longitudes[0], longitudes), gaps = Set<Int>()
+  for at in 1..longitudes.size {
+    invariant every longitude in longitudes { is_on_meridian(axis, longitude) }
+    invariant axis.cells * axis.step < full_circle
+
+    if not gaps.add(longitudes[at] - longitudes[at - 1]) { continue }
+    other = axis_from(longitudes[at], longitudes)
+    if (other.cells, other.step) < (axis.cells, axis.step) { axis = other }
+  }
+
   if (axis.cells + 1) * axis.step == full_circle {
     Axis { ..axis, cells: axis.cells + 1 }
   } else {
     axis
   }
+}
+
+// Returns the coarsest axis that runs east from one of these longitudes through all the others.
+fn axis_from(west: Int, longitudes: [Int]) -> Axis {
+  claim every longitude in longitudes { is_on_meridian(result, longitude) }
+  claim result.cells * result.step < full_circle
+
+  axis_through(longitudes.map(east => west + (east - west).floor_mod(full_circle)).sorted())
 }
