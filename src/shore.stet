@@ -48,6 +48,10 @@ pub fn pack(files: Files, options: PackOptions) {
 
   claim never uses files except [files.read, io.save]
 
+  // The message may be saved to standard output, so nothing else goes there.
+  claim never uses Console except [io.save]
+  claim never uses Stdout except [io.save]
+
   out = options.out.path()
   for input in files + [options.route] {
     if io.is_same_file(input.path(), out) {
