@@ -39,7 +39,7 @@ fn refusal(exit_code: u8, problem: Str) -> CommandResult {
 test "pack saves a message, and says what's in it" with scenarios {
   with_tool(() => {
     expect run_command(pack) == CommandResult {
-      stdout: "Packed 3 boxes into 28 bytes.\n"
+      stderr: "Packed 3 boxes into 28 bytes.\n"
         + "Covers 2027-01-07T00:00Z to 2027-01-07T12:00Z, 0.00N to 1.00N, 0.00E east to 4.00E.\n"
         + "Where the ship could be, wind is overstated by 0.0 kt on average,\n"
         + "and waves are overstated by 0.00 m on average, but unknown in 15% of the cells.\n",
@@ -51,7 +51,7 @@ test "pack saves a message, and says what's in it" with scenarios {
 
 test "with room for only one box, pack says how much is lost" with scenarios {
   with_tool(() => {
-    expect run_command("{pack} --max-bytes 20").stdout.lines()[2..] == [
+    expect run_command("{pack} --max-bytes 20").stderr.lines()[2..] == [
       "Where the ship could be, wind is overstated by 18.3 kt on average,",
       "and waves are unknown.",
     ]

@@ -85,9 +85,9 @@ pub fn pack(files: Files, options: PackOptions) {
 
   io.save(out, bytes)
   chart = decode(bytes) catch _ { panic("the message has been audited") }
-  Console.print("Packed {chart.boxes.size.with_noun("box", "boxes")} into {bytes.size} bytes.")
-  Console.print(words.coverage_text(chart.coverage))
-  Console.print(Quality.of(chart, grid, found.is_reachable).report())
+  io.print_error("Packed {chart.boxes.size.with_noun("box", "boxes")} into {bytes.size} bytes.")
+  io.print_error(words.coverage_text(chart.coverage))
+  io.print_error(Quality.of(chart, grid, found.is_reachable).report())
 }
 
 fn read_forecast(files: [cli.File]) -> Forecast {
