@@ -17,6 +17,12 @@ test "columns are found by name, among quotes, spaces and blank lines" {
     == [Position { latitude: 185_400, longitude: full_circle - 29_700 }]
 }
 
+test "a column that's read can't be there twice, but one that's ignored can" {
+  expect problem("lat,lon, lat\n1,2,3") == "there are several columns named lat"
+  expect positions("lat,unit,lon,unit\n1,deg,2,deg")
+    == [Position { latitude: 3600, longitude: 7200 }]
+}
+
 test "twelfths of a degree land on their grid, and 360 is 0" {
   expect positions("lat,lon\n-0.0833,360\n0.166667,-0.083333") == [
     Position { latitude: -300, longitude: 0 },
