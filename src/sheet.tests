@@ -1,3 +1,5 @@
+import random
+
 fn positions(text: Str) -> List<Position> {
   var sheet = Sheet(["lat", "lon"]), found = List<Position>()
   for line in text.lines() {
@@ -21,6 +23,21 @@ test "a column that's read can't be there twice, but one that's ignored can" {
   expect problem("lat,lon, lat\n1,2,3") == "there are several columns named lat"
   expect positions("lat,unit,lon,unit\n1,deg,2,deg")
     == [Position { latitude: 3600, longitude: 7200 }]
+}
+
+test "any header is read if it has each needed name once, however it's written" (seed: u32) {
+  var rng = random.new(seed)
+  names = List.filled_by(2 + rng.below(4), _ => ["lat", "lon", "unit", ""][rng.below(4)])
+  headings = names.map(name => ["{name}", " {name}", "{name} ", "\"{name}\""][rng.below(4)])
+  cells = List.filled_by(names.size, at => "{at}")
+  text = "{headings.join(",")}\n{cells.join(",")}"
+  if ["lat", "lon"].all(needed => names.count(name => name == needed) == 1) {
+    [position] = positions(text) else panic("there's one row")
+    expect names[position.latitude / degree] == "lat"
+      and names[position.longitude / degree] == "lon"
+  } else {
+    expect positions(text) fails BadInput { .. }
+  }
 }
 
 test "twelfths of a degree land on their grid, and 360 is 0" {
