@@ -13,9 +13,10 @@ pub fn BadInput.in_file(self, name: Str) -> BadInput { BadInput { problem: "{nam
 
 pub unique type Sheet { reader: csv.LineReader, names: List<Text>, columns: List<Size>, line: Int }
 
-// The file has to have these columns, in any order. Others are ignored.
+// The file has to have each of these columns once, in any order. Others are ignored.
 pub fn Sheet.new(take names: List<Text>) -> Sheet {
-  Sheet { reader: csv.named_line_reader(','), names, columns: [], line: 0 }
+  options = csv.Options { header_rules: csv.HeaderRules { duplicate_names: :first } }
+  Sheet { reader: csv.named_line_reader_with(options), names, columns: [], line: 0 }
 }
 
 // Returns true if the line was a row, whose cells can then be read.
@@ -31,6 +32,10 @@ pub fn Sheet.add_line(edit self, line: [u8]) -> Bool {
   for name in @names[@columns.size..] {
     column = @reader.names.find_where(heading => heading.trim() == name)
       else fail BadInput { problem: "there's no column named {name}" }
+    if @reader.names[column + 1..].any(heading => heading.trim() == name) {
+      fail BadInput { problem: "there are several columns named {name}" }
+    }
+
     @columns.push(column)
   }
 
