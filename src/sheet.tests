@@ -60,3 +60,7 @@ test "the usual ways to write a time" {
   expect parse_minute(text) == 30 * 60 + 30
   expect parse_minute(each("", "1970-01-02", "1969-12-31T23:59Z", "1970-01-02T06:30:01Z")) is none
 }
+
+test "a time with an offset needs no seconds" {
+  expect parse_minute("1970-01-02T08:30+02:00") == 30 * 60 + 30
+}
