@@ -1,4 +1,5 @@
 import random
+import ./words
 
 fn positions(text: Str) -> List<Position> {
   var sheet = Sheet(["lat", "lon"]), found = List<Position>()
@@ -63,4 +64,13 @@ test "the usual ways to write a time" {
 
 test "a time with an offset needs no seconds" {
   expect parse_minute("1970-01-02T08:30+02:00") == 30 * 60 + 30
+}
+
+test "a time means the same with or without seconds, in any zone" (seed: u32) {
+  var rng = random.new(seed)
+  minute = 24 * 60 + rng.below(100 * 365 * 24 * 60)
+  (zone, ahead) = each(("", 0), ("Z", 0), ("+00:00", 0), ("+05:30", 330), ("-0800", -480))
+  local = words.time_text(minute + ahead)
+  expect parse_minute("{local[..10]}{each("T", " ")}{local[11..16]}{each("", ":00")}{zone}")
+    == minute
 }
