@@ -99,9 +99,9 @@ pub fn Sheet.mistake(self, problem: Str) -> BadInput {
 
 pub const time_example = "a time since 1970 in whole minutes, such as 2027-01-07T06:00Z"
 
-// Reads RFC 3339, or a time in UTC that leaves out the seconds or the Z, or has a space for the T.
+// Reads RFC 3339. The seconds may be left out, and so may a Z, and a space may stand for the T.
 pub fn parse_minute(text: [u8]) -> Minute? {
-  moment = try (time.parse(text) else parse_utc(text))
+  moment = try (time.parse(text) else parse_utc(text) else parse_local(text))
   if moment.micros() % 60_000_000 != 0 { return none }
   Minute.of(moment.seconds() / 60)
 }
@@ -111,4 +111,10 @@ fn parse_utc(text: [u8]) -> Moment? {
   clock = text[11..]
   date = try time.Date.parse(text[..10])
   date.at(try time.TimeOfDay.parse(clock.strip_suffix("Z") else clock))
+}
+
+// Reads a time whose offset comes right after its minutes.
+fn parse_local(text: [u8]) -> Moment? {
+  if text.get(16) is not some('+' | '-') { return none }
+  time.parse(concat([text[..16], ":00", text[16..]]))
 }
