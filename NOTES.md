@@ -6,14 +6,26 @@
 - **What is "the forecast anywhere in a box", between grid points?** It's taken to be anything that
   interpolation could give. So a cell is bounded by the highest of its four corners, at the forecast
   times before and after, and it's unknown if any of those is missing.
+- **Should a missing forecast time be noticed?** It's bridged, up to `--max-gap`, since times may be
+  unevenly spaced. So if a three-hourly forecast's 03:00 file is left out, a storm at 03:00 is lost
+  with no warning. `--max-gap 3` shows it as unknown. That option could be made required.
+- **Should a forecast file have to end with a line break?** It needn't, as in any CSV. So a file
+  that's cut inside its last number is believed, and 12.5 m can be read as 1 m at that one point.
+  Asking for the line break would catch that, but would refuse some whole files.
 - **Is land a hole in the forecast?** Only if it's left blank. A wave height of `land` says that
   there's no sea to bound, so a box on a coast gives the bound of its sea for all of its area. A
-  harbor or a strait that the model calls land gets that bound too.
+  harbor or a strait that the model calls land gets that bound too, which may look calm. Its wind
+  gets no detail, and `pack`'s summary leaves it out, even if the route goes through it. Land on the
+  route could instead count as reachable, with unknown waves, at some cost in bytes.
+- **Are hundredths of a degree enough for a box's edges?** On a grid of 1/8° or 1/12°, `boxes` can
+  print an edge 0.3 miles from the true one, and in that strip the forecast can be a little above
+  the printed bound. `show` uses the true edges. More digits would widen every line.
 - **Whose direction is it?** The spec gives each box one direction. It's where the wind blows from.
 - **Does every storm come before all fair weather?** Not quite. A box is judged by the total that it
   overstates, in which a knot counts for more the higher the wind is. So of two like boxes the
   stormy one is split first, but a large box of fair weather can come before a small stormy one
-  that's nearly exact. Reach does come strictly first.
+  that's nearly exact. A cell also counts for more at a time when few are reachable, so the start of
+  a voyage can come before a storm at its end. Reach does come strictly first.
 
 ## Rules that must always hold
 1. The wind and waves that the ship is shown are never lower than the forecast, anywhere in a box.
@@ -51,14 +63,16 @@
   more than `--max-gap` hours apart (6 by default), the weather is unknown.
 - Where several rows give the same point and time, the highest number counts, and a blank adds
   nothing. So wind and waves can come from different files, if they're on the same grid and times.
+  Each file still needs all six columns.
+- Files are UTF-8 with strict CSV quoting, even in ignored columns, and a cell can't span lines.
 - Wind above 300 knots, waves above 40 m and negative values are refused, since they're likely to be
   codes for missing data. A wind speed needs a direction.
 - Positions are rounded to a second of arc. A forecast whose rows fill less than about a hundredth
-  of their grid is refused as unevenly spaced.
+  of their grid is refused as unevenly spaced. So a grid of 1/12° needs four decimals. With fewer,
+  it's refused or it's all unknown.
 - A grid whose step doesn't divide 360° isn't joined up, so the strip between its last longitude and
   its first is unknown.
-- Positions are printed to a hundredth of a degree, so a printed edge can be 0.3 miles from the true
-  one. Lookups use the true one.
+- A box whose west and east edges are the same goes all the way around.
 - `show` prints a change in the weather at the first whole minute that the ship is in it. Weather
   that it enters and leaves between two minutes gets a line too, with the earlier minute and the
   place where it's entered. So several lines may have the same time.
