@@ -211,9 +211,6 @@ fn axis_around(longitudes: [Int]) -> Axis {
   // narrowest. So each size of gap is tried, to find the axis with the fewest cells.
   var axis = axis_from(longitudes[0], longitudes), gaps = Set<Int>()
   for at in 1..longitudes.size {
-    invariant every longitude in longitudes { is_on_meridian(axis, longitude) }
-    invariant axis.cells * axis.step < full_circle
-
     if not gaps.add(longitudes[at] - longitudes[at - 1]) { continue }
     other = axis_from(longitudes[at], longitudes)
     if (other.cells, other.step) < (axis.cells, axis.step) { axis = other }
@@ -228,8 +225,14 @@ fn axis_around(longitudes: [Int]) -> Axis {
 
 // Returns the coarsest axis that runs east from one of these longitudes through all the others.
 fn axis_from(west: Int, longitudes: [Int]) -> Axis {
-  claim every longitude in longitudes { is_on_meridian(result, longitude) }
+  claim every longitude in longitudes { has_meridian(result, longitude) }
   claim result.cells * result.step < full_circle
 
   axis_through(longitudes.map(east => west + (east - west).floor_mod(full_circle)).sorted())
+}
+
+// Whether a longitude is within an axis, and on one of its lines.
+spec fn has_meridian(axis: Axis, longitude: Int) -> Bool {
+  eastward = (longitude - axis.start).floor_mod(full_circle)
+  eastward <= axis.cells * axis.step and eastward % axis.step == 0
 }
