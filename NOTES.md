@@ -1,14 +1,6 @@
 # Notes
 
 ## Open questions about the spec
-- **What format are the forecast grids in?** The spec doesn't say. They're read as CSV with a row
-  for each grid point and time, which GRIB and NetCDF tools can export. GRIB itself isn't read.
-- **What is "the forecast anywhere in a box", between grid points?** It's taken to be anything that
-  interpolation could give. So a cell is bounded by the highest of its four corners, at the forecast
-  times before and after, and it's unknown if any of those is missing.
-- **Should a missing forecast time be noticed?** It's bridged, up to `--max-gap`, since times may be
-  unevenly spaced. So if a three-hourly forecast's 03:00 file is left out, a storm at 03:00 is lost
-  with no warning. `--max-gap 3` shows it as unknown. That option could be made required.
 - **Should a forecast file have to end with a line break?** It needn't, as in any CSV. So a file
   that's cut inside its last number is believed, and 12.5 m can be read as 1 m at that one point.
   Asking for the line break would catch that, but would refuse some whole files.
@@ -17,15 +9,6 @@
   harbor or a strait that the model calls land gets that bound too, which may look calm. Its wind
   gets no detail, and `pack`'s summary leaves it out, even if the route goes through it. Land on the
   route could instead count as reachable, with unknown waves, at some cost in bytes.
-- **Are hundredths of a degree enough for a box's edges?** On a grid of 1/8° or 1/12°, `boxes` can
-  print an edge 0.3 miles from the true one, and in that strip the forecast can be a little above
-  the printed bound. `show` uses the true edges. More digits would widen every line.
-- **Whose direction is it?** The spec gives each box one direction. It's where the wind blows from.
-- **Does every storm come before all fair weather?** Not quite. A box is judged by the total that it
-  overstates, in which a knot counts for more the higher the wind is. So of two like boxes the
-  stormy one is split first, but a large box of fair weather can come before a small stormy one
-  that's nearly exact. A cell also counts for more at a time when few are reachable, so the start of
-  a voyage can come before a storm at its end. Reach does come strictly first.
 
 ## Rules that must always hold
 1. The wind and waves that the ship is shown are never lower than the forecast, anywhere in a box.
@@ -36,12 +19,18 @@
    half.
 5. Every place where the ship could be, at any hour and at any speed in the range, counts as
    reachable.
-6. Detail goes to where the ship could be before anywhere else, and to storms before fair weather.
+6. Detail goes to where the ship could be strictly before anywhere else. Storms are a weight: of two
+   like boxes, the stormy one is split first.
 7. A message's bytes never change their meaning unless the format's name changes too, so a ship with
    an older program refuses a message that it would misread.
 8. `show` has a line for all the weather that a track passes through, however briefly.
 
 ## Other rules
+- Forecasts are CSV. GRIB and NetCDF aren't read, though their tools can export it.
+- `land` has to be written out. A blank wave height is a hole in the forecast, even on land.
+- "The forecast anywhere in a box" is anything that interpolation could give. So a cell is bounded
+  by its eight corners, four at the forecast time before it and four at the one after. It's unknown
+  if any of those is missing.
 - The speeds are made good along the route. The ship could be anywhere within the corridor of the
   stretch between the slowest and the fastest run, if the fastest could get there from the start.
 - A ship that arrives early waits at the last waypoint until the slowest would arrive. With
@@ -55,12 +44,19 @@
 - One unknown cell makes its whole box unknown, for wind or for waves.
 - Bytes that are left once the reachable cells are exact go to the other cells. A message stops
   short of its limit when every cell is exact.
+- A box is judged by the total that it overstates, so a large box of fair weather can be split
+  before a small stormy one that's nearly exact. A cell counts for more at a time when few are
+  reachable, so the start of a voyage can come before a storm at its end.
 - A level too many matters more the higher the wind or the waves are, with no ceiling. Weather
   that a hole makes unknown counts as all of its own danger plus that of 80 knots or 14 m. So hidden
   storms are uncovered before hidden fair weather, but a hole can't take all the bytes.
-- A box's direction is one of 16 compass points, and fits its reachable cells if it has any.
+- A box's direction is where the wind blows from. It's one of 16 compass points, and fits the box's
+  reachable cells if it has any.
 - Forecast times are on the hour, from 1970 on, and may be unevenly spaced. Between two that are
   more than `--max-gap` hours apart (6 by default), the weather is unknown.
+- A step that may hide a missing time is still bridged. The warning about it changes neither the
+  message nor the exit code. The later, shorter step that gives it away may be anywhere in the
+  forecast, even after the message's period.
 - Where several rows give the same point and time, the highest number counts, and a blank adds
   nothing. So wind and waves can come from different files, if they're on the same grid and times.
   Each file still needs all six columns.
@@ -72,6 +68,9 @@
   it's refused or it's all unknown.
 - A grid whose step doesn't divide 360° isn't joined up, so the strip between its last longitude and
   its first is unknown.
+- `boxes` prints hundredths of a degree. On a grid of 1/8° or 1/12°, an edge can be printed 0.3
+  miles from the true one, and in that strip the forecast can be a little above the printed bound.
+  `show` uses the true edges.
 - A box whose west and east edges are the same goes all the way around.
 - `show` prints a change in the weather at the first whole minute that the ship is in it. Weather
   that it enters and leaves between two minutes gets a line too, with the earlier minute and the
