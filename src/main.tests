@@ -246,3 +246,102 @@ test "a message that was cut short shows no weather" with scenarios {
       == refusal(1, problem)
   })
 }
+
+// A forecast at whole degrees, from 0°N 0°E to this corner. `weather_at` takes a row and a column.
+fn steady_forecast(hours: [Int], north: Int, east: Int, weather_at: fn(Int, Int) -> Text) -> Text {
+  var text = "time,lat,lon,wind_kt,wind_from,wave_m\n"
+  for hour in hours {
+    for row in 0..=north {
+      for column in 0..=east {
+        text.add("2027-01-07T{hour.zero_pad(2)}:00Z,{row},{column},{weather_at(row, column)}\n")
+      }
+    }
+  }
+
+  text
+}
+
+// Packs a route through a strait from 2°E to 3°E, which the forecast calls land.
+fn pack_through_strait(knots_on_land: Int, max_bytes: Int) -> CommandResult {
+  write_file("forecast.csv", steady_forecast([0, 6, 12, 18], 1, 5, (_, east) => {
+    if east is 2 | 3 { "{knots_on_land},90,land" } else { "40,90,0.4" }
+  }))
+
+  write_file("route.csv", "lat,lon\n0.5,0.1\n0.5,4.9\n")
+  run_command("{pack} --slowest 16 --fastest 16 --corridor 0 --max-bytes {max_bytes}")
+}
+
+test "a strait's waves are unknown in a small message, even when the ship isn't due there"
+    with scenarios {
+  with_tool(() => {
+    packed = pack_through_strait(40, 22)
+    expect packed.exit_code == 0
+    write_file("track.csv", "time,lat,lon\n2027-01-07T00:00Z,0.5,2.2\n2027-01-07T18:00Z,0.5,2.8\n")
+    expect run_command("show message track.csv").stdout.lines()[2..] == [
+      "2027-01-07T00:00Z   0.50N    2.20E     E     40 kt    unknown",
+      "2027-01-07T06:00Z   0.50N    2.40E     E     40 kt    unknown",
+      "2027-01-07T12:00Z   0.50N    2.60E     E     40 kt    unknown",
+      "2027-01-07T18:00Z   0.50N    2.80E     E     40 kt    unknown",
+    ]
+
+    expect packed.stderr.contains("unknown")
+  })
+}
+
+test "with room to spare, only the strait is unknown, and the summary counts it" with scenarios {
+  with_tool(() => {
+    expect pack_through_strait(40, 340).stderr.lines()[3]
+      == "and waves are overstated by 0.00 m on average, but unknown in 15% of the cells."
+    shown = run_command("show message route.csv --depart 2027-01-07T00:00Z --speed 16")
+    expect shown.stdout.lines()[2..] == [
+      "2027-01-07T00:00Z   0.50N    0.10E     E     40 kt      0.4 m",
+      "2027-01-07T06:00Z   0.50N    1.70E     E     40 kt      0.4 m",
+      "2027-01-07T07:08Z   0.50N    2.00E     E     40 kt    unknown",
+      "2027-01-07T10:53Z   0.50N    3.00E     E     40 kt      0.4 m",
+      "2027-01-07T12:00Z   0.50N    3.30E     E     40 kt      0.4 m",
+      "2027-01-07T18:00Z   0.50N    4.90E     E     40 kt      0.4 m",
+    ]
+  })
+}
+
+// The strait is one of the seven cells that the ship could be in.
+test "the summary counts the wind in a strait" with scenarios {
+  with_tool(() => {
+    expect pack_through_strait(22, 20).stderr.lines()[2]
+      == "Where the ship could be, wind is overstated by 2.6 kt on average,"
+  })
+}
+
+test "the wind in a strait gets detail before a hurricane inland" with scenarios {
+  with_tool(() => {
+    write_file("forecast.csv", steady_forecast([0, 6, 12, 18], 7, 5, (north, east) => {
+      if north >= 3 { return "{60 + 10 * north + 8 * east},90,land" }
+      if east is 2 | 3 { "22,90,land" } else { "40,90,0.4" }
+    }))
+
+    write_file("route.csv", "lat,lon\n0.5,0.1\n0.5,4.9\n")
+    expect run_command("{pack} --corridor 400 --max-bytes 36").exit_code == 0
+    write_file("track.csv", "time,lat,lon\n2027-01-07T09:00Z,0.5,2.5\n")
+    expect run_command("show message track.csv").stdout.lines()[2..]
+      == ["2027-01-07T09:00Z   0.50N    2.50E     E     22 kt    unknown"]
+  })
+}
+
+test "a coast inside the corridor doesn't cost a voyage its waves" with scenarios {
+  with_tool(() => {
+    write_file("forecast.csv", steady_forecast([0, 6], 3, 2, (north, _) => {
+      if north >= 2 { "20,270,land" } else { "20,270,1.5" }
+    }))
+
+    write_file("route.csv", "lat,lon\n0.5,0.1\n0.5,1.9\n")
+    packed = run_command("{pack} --slowest 18 --fastest 18 --corridor 120 --max-bytes 20")
+    expect packed.exit_code == 0
+    shown = run_command("show message route.csv --depart 2027-01-07T00:00Z --speed 18")
+    expect shown.stdout.lines() == [
+      "Covers 2027-01-07T00:00Z to 2027-01-07T06:00Z, 0.00N to 3.00N, 0.00E east to 2.00E.",
+      "time                  lat      lon  from  max wind  max waves",
+      "2027-01-07T00:00Z   0.50N    0.10E     W     20 kt      1.6 m",
+      "2027-01-07T06:00Z   0.50N    1.90E     W     20 kt      1.6 m",
+    ]
+  })
+}
