@@ -1,7 +1,12 @@
 // These tests run the real main on a simulated machine.
+import random
 import server/scenarios {
   CommandResult, check_all_or_nothing, read_file_bytes, run_command, write_file,
 }
+import ./coverage { degree }
+import ./decoder { decode }
+import ./route { Route }
+import ./weather { wave_decimeters }
 
 // Half a day on the equator, from 0°E to 4°E. It's a breeze, but for a gale at 3°E from 06:00, and
 // the waves at 4°E are missing.
@@ -343,5 +348,77 @@ test "a coast inside the corridor doesn't cost a voyage its waves" with scenario
       "2027-01-07T00:00Z   0.50N    0.10E     W     20 kt      1.6 m",
       "2027-01-07T06:00Z   0.50N    1.90E     W     20 kt      1.6 m",
     ]
+  })
+}
+
+// A forecast that's mostly land, with 4 by 6 cells that are a degree high and `width` degrees wide.
+// `sea` has the hour, latitude and longitude of each point that has waves.
+type Islands { south: Int, west: Int, width: Int, sea: Set<(Int, Int, Int)>, text: Text }
+
+// It may cross Greenwich or the date line, or go around a pole. Some points are land only at times.
+fn Islands.draw(edit rng: random.Rng) -> Islands {
+  (south, west, width) =
+    [(-2, 357, 1), (60, 177, 1), (-70, 20, 5), (86, 0, 60), (-90, 0, 60)][rng.below(5)]
+  var sea = Set<(Int, Int, Int)>(), text = "time,lat,lon,wind_kt,wind_from,wave_m\n"
+  for north in south..=south + 4 {
+    for east in west..=min(west + 6 * width, west + 359) by width {
+      is_sea = rng.below(6) == 0
+      for hour in [0, 3, 6, 12] {
+        if is_sea or rng.below(30) == 0 { sea.add((hour, north, east % 360)) }
+        waves = if sea.has((hour, north, east % 360)) { "0.{rng.below(9)}" } else { "land" }
+        text.add("2027-01-07T{hour.zero_pad(2)}:00Z,{north},{east % 360},40,90,{waves}\n")
+      }
+    }
+  }
+
+  Islands { south, west, width, sea, text }
+}
+
+// The waypoints are at quarters of a cell, so legs often follow an edge or go through a corner.
+fn Islands.draw_route(self, edit rng: random.Rng) -> Text {
+  var text = "lat,lon\n"
+  for _ in 0..1 + rng.below(4) {
+    north = F64(4 * @south + rng.below(17)) / 4.0
+    east = F64((4 * @west + rng.below(25) * @width) % (4 * 360)) / 4.0
+    text.add("{north},{east}\n")
+  }
+
+  text
+}
+
+// Whether the cell that has this southwest corner has waves at any corner, during this hour.
+fn Islands.has_waves(self, hour: Int, south: Int, west: Int) -> Bool {
+  hours = if hour < 3 { [0, 3] } else if hour < 6 { [3, 6] } else { [6, 12] }
+  hours.any(at => [south, south + 1].any(north => {
+    [west, west + @width].any(east => @sea.has((at, north, east % 360)))
+  }))
+}
+
+test "along any route, at any time and limit, waves are only shown where some were forecast" (
+  seed: u32,
+) with scenarios {
+  var rng = random.new(seed)
+  islands = Islands.draw(edit rng)
+  waypoints = islands.draw_route(edit rng)
+  options = "--slowest {rng.below(20)} --fastest {20 + rng.below(60)} --corridor {rng.below(99)}"
+    + " --max-bytes {24 + rng.below(20)}"
+  with_tool(() => {
+    write_file("forecast.csv", islands.text)
+    write_file("route.csv", waypoints)
+    expect run_command("{pack} {options}").exit_code == 0
+    chart = decode(read_file_bytes("message") else panic("it was just packed"))
+    hours = chart.coverage.hours
+    for leg in Route.parse(waypoints).legs {
+      for step in 0..=120 {
+        position = leg.position_after(leg.miles * F64(step) / 120.0)
+        for time in 0..hours.cells {
+          cell = chart.coverage.cell_at(60 * hours.edge(time), position) else continue
+          if wave_decimeters(chart.weather_in(cell).wave) is none { continue }
+          south = chart.coverage.latitudes.edge(cell.row) / degree
+          west = chart.coverage.longitudes.edge(cell.column) / degree
+          expect islands.has_waves(hours.edge(time) % 24, south, west)
+        }
+      }
+    }
   })
 }
