@@ -1,9 +1,9 @@
 // A proposed track, and the weather along it.
 import ./chart { Chart }
 import ./coverage { Coverage, Minute, Position }
+import ./edges { add_crossings, mark_at }
 import ./route { Route }
 import ./sheet { BadInput, Sheet }
-import ./sphere { Leg }
 import ./weather { Weather }
 
 // `arrivals` has the time at which the ship finishes each leg of the route.
@@ -51,11 +51,6 @@ fn Track.miles_along(self, at: Size, minute: Int) -> F64 {
   min(share, 1.0) * @route.legs[at].miles
 }
 
-// A place on a leg, and how far along it that is.
-type Mark { miles: F64, position: Position }
-
-fn mark_at(leg: Leg, miles: F64) -> Mark { Mark { miles, position: leg.position_after(miles) } }
-
 // Returns each place where the ship crosses the edge of a cell, from this minute until the next.
 fn Track.crossings(self, coverage: Coverage, minute: Minute) -> List<Position> {
   var crossings = List<Position>(), position = @position_at(minute)
@@ -85,29 +80,6 @@ fn Track.crossings(self, coverage: Coverage, minute: Minute) -> List<Position> {
   }
 
   crossings
-}
-
-// About two millimeters, which is far less than the second of arc that positions are rounded to.
-const crossing_precision = 1e-6
-
-// The leg mustn't turn between the marks, so that it stays in the rectangle that they're corners
-// of.
-fn add_crossings(
-  edit crossings: List<Position>,
-  coverage: Coverage,
-  leg: Leg,
-  from: Mark,
-  to: Mark,
-) {
-  if coverage.is_undivided(from.position, to.position) { return }
-  if to.miles - from.miles < crossing_precision {
-    crossings.push(to.position)
-    return
-  }
-
-  halfway = mark_at(leg, (from.miles + to.miles) / 2.0)
-  add_crossings(edit crossings, coverage, leg, from, halfway)
-  add_crossings(edit crossings, coverage, leg, halfway, to)
 }
 
 pub data Reading { minute: Minute, position: Position, weather: Weather }
