@@ -4,11 +4,6 @@
 - **Should a forecast file have to end with a line break?** It needn't, as in any CSV. So a file
   that's cut inside its last number is believed, and 12.5 m can be read as 1 m at that one point.
   Asking for the line break would catch that, but would refuse some whole files.
-- **Is land a hole in the forecast?** Only if it's left blank. A wave height of `land` says that
-  there's no sea to bound, so a box on a coast gives the bound of its sea for all of its area. A
-  harbor or a strait that the model calls land gets that bound too, which may look calm. Its wind
-  gets no detail, and `pack`'s summary leaves it out, even if the route goes through it. Land on the
-  route could instead count as reachable, with unknown waves, at some cost in bytes.
 
 ## Rules that must always hold
 1. The wind and waves that the ship is shown are never lower than the forecast, anywhere in a box.
@@ -24,6 +19,8 @@
 7. A message's bytes never change their meaning unless the format's name changes too, so a ship with
    an older program refuses a message that it would misread.
 8. `show` has a line for all the weather that a track passes through, however briefly.
+9. Along the route that was packed, at any time and any byte limit, the ship is never shown a wave
+   height in a cell where the forecast has none.
 
 ## Other rules
 - Forecasts are CSV. GRIB and NetCDF aren't read, though their tools can export it.
@@ -39,8 +36,13 @@
   time of that position.
 - A message covers the smallest block of latitude, longitude and time that has every reachable cell
   of the forecast. A voyage that's wholly outside the forecast is refused.
-- A cell that's all land isn't reachable, and the waves of a box that's all land are shown as
-  unknown.
+- A cell that's all land isn't reachable unless the route passes through it, even inside the
+  corridor. The waves of a box that's all land are shown as unknown.
+- The route passes through any cell that it comes within a second of arc of, so a route along an edge
+  passes through the cells on both sides. All of the route counts, even where the ship can't get
+  during the message's period.
+- A cell on the route that's all land at only some times has unknown waves at just those times. One
+  that has sea at any corner has that sea's waves.
 - One unknown cell makes its whole box unknown, for wind or for waves.
 - Bytes that are left once the reachable cells are exact go to the other cells. A message stops
   short of its limit when every cell is exact.

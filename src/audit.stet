@@ -1,10 +1,11 @@
 // The check that a message has to pass before it's sent. It unpacks the message as the ship will,
 // so the splitter and the encoder needn't be trusted.
 import ./chart { Chart, WeatherBox }
-import ./corners { bounds_forecast, is_on_grid }
+import ./corners { bounds_forecast, has_waves, is_height, is_on_grid }
 import ./coverage { Cell }
 import ./forecast { Forecast }
 import ./grid { Grid }
+import ./straits { Square, is_in }
 
 // In every cell of the grid, the chart shows at least its wind and its waves.
 pub spec fn never_understates(chart: Chart, grid: Grid) -> Bool {
@@ -18,6 +19,17 @@ pub spec fn never_understates_rows(chart: Chart, forecast: Forecast, max_gap: In
   is_on_grid(chart.coverage, forecast) and every cell: Cell {
     if chart.coverage.extent().has(cell) {
       bounds_forecast(chart.weather_in(cell), forecast, chart.coverage, cell, max_gap)
+    }
+  }
+}
+
+// In these squares, at every time, the chart shows a wave height only if a corner has one.
+pub spec fn invents_no_waves(chart: Chart, forecast: Forecast, squares: [Square]) -> Bool {
+  every cell: Cell {
+    if chart.coverage.extent().has(cell)
+        and is_in(cell, squares)
+        and is_height(chart.weather_in(cell).wave) {
+      has_waves(forecast, chart.coverage, cell)
     }
   }
 }

@@ -2,7 +2,7 @@
 // code with grid.stet, which it judges.
 import ./coverage { Axis, Cell, Coverage, full_circle, is_arc_of, is_part_of, is_stretch_of }
 import ./forecast { Forecast, Sample, is_on_line, is_on_meridian }
-import ./weather { Level, Weather, unknown }
+import ./weather { Level, Weather, unknown, wave_decimeters }
 
 // Whether this weather is no lower than any row at the cell's corners, at the forecast times before
 // and after it, and is unknown if one of those is missing or they're too far apart.
@@ -50,6 +50,36 @@ spec fn bounds_corners(
     and bounds_point(weather, samples, point_of(coverage, hour, row + 1, column))
     and bounds_point(weather, samples, point_of(coverage, hour, row + 1, column + 1))
 }
+
+// Whether a row gives a wave height at one of a cell's corners, at the forecast time before or
+// after it.
+pub spec fn has_waves(forecast: Forecast, coverage: Coverage, cell: Cell) -> Bool {
+  any at in 1..forecast.hours.size { has_waves_in_step(forecast, coverage, cell, at) }
+}
+
+pub spec fn has_waves_in_step(forecast: Forecast, coverage: Coverage, cell: Cell, at: Int) -> Bool {
+  require 1 <= at < forecast.hours.size
+
+  (before, after) = (forecast.hours[at - 1], forecast.hours[at])
+  before <= coverage.hours.edge(cell.time) < after
+    and (has_waves_at(forecast.samples, before, coverage, cell.row, cell.column)
+      or has_waves_at(forecast.samples, after, coverage, cell.row, cell.column))
+}
+
+pub spec fn has_waves_at(
+  samples: [Sample],
+  hour: Int,
+  coverage: Coverage,
+  row: Int,
+  column: Int,
+) -> Bool {
+  is_height(wave_at(samples, point_of(coverage, hour, row, column)))
+    or is_height(wave_at(samples, point_of(coverage, hour, row, column + 1)))
+    or is_height(wave_at(samples, point_of(coverage, hour, row + 1, column)))
+    or is_height(wave_at(samples, point_of(coverage, hour, row + 1, column + 1)))
+}
+
+pub spec fn is_height(wave: Level) -> Bool { wave_decimeters(wave) is not none }
 
 pub spec data Point { hour: Int, latitude: Int, longitude: Int }
 

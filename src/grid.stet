@@ -1,7 +1,8 @@
 // Turns a forecast's points into cells. A cell's weather is the worst of its eight corners, so it
 // bounds whatever could be interpolated between them.
 import ./corners {
-  Point, bounds_forecast, is_bounded_by_step, is_at, is_on_grid, point_of, wave_at, wind_at,
+  Point, bounds_forecast, has_waves, has_waves_at, has_waves_in_step, is_height, is_bounded_by_step,
+  is_at, is_on_grid, point_of, wave_at, wind_at,
 }
 import ./coverage { Axis, Cell, Coverage, Index, full_circle }
 import ./forecast { Forecast, Sample, is_on_line, is_on_meridian, is_rising }
@@ -21,6 +22,12 @@ pub fn Grid.of(forecast: Forecast, coverage: Coverage, max_gap: Int) -> Grid {
   claim every cell: Cell {
     if coverage.extent().has(cell) {
       bounds_forecast(result.at(cell), forecast, coverage, cell, max_gap)
+    }
+  }
+
+  claim every cell: Cell {
+    if coverage.extent().has(cell) and is_height(result.at(cell).wave) {
+      has_waves(forecast, coverage, cell)
     }
   }
 
@@ -48,6 +55,14 @@ pub fn Grid.of(forecast: Forecast, coverage: Coverage, max_gap: Int) -> Grid {
       }
     }
 
+    invariant every cell: Cell {
+      if coverage.extent().has(cell)
+          and cell.time < time
+          and is_height(cells[cell.time * map_size + place_on_map(coverage, cell)].wave) {
+        has_waves(forecast, coverage, cell)
+      }
+    }
+
     after = hours.partition_point(hour => hour <= coverage.hours.edge(time))
     prove hours[after - 1] == forecast.hours[first + after - 1]
       and hours[after] == forecast.hours[first + after]
@@ -72,6 +87,28 @@ pub fn Grid.of(forecast: Forecast, coverage: Coverage, max_gap: Int) -> Grid {
         max_gap,
         first + after,
       )
+    }
+
+    prove every cell: Cell {
+      if coverage.extent().has(cell)
+          and cell.time == time
+          and is_height(map[place_on_map(coverage, cell)].wave) {
+        has_waves(forecast, coverage, cell)
+      }
+    } by {
+      spec weather = map[place_on_map(coverage, cell)]
+      prove has_corner_waves(weather, layers[after - 1], cell.row, cell.column)
+        or has_corner_waves(weather, layers[after], cell.row, cell.column)
+      corner_has_waves(
+        weather,
+        layers[after - 1],
+        forecast.samples,
+        coverage,
+        hours[after - 1],
+        cell,
+      )
+      corner_has_waves(weather, layers[after], forecast.samples, coverage, hours[after], cell)
+      prove has_waves_in_step(forecast, coverage, cell, first + after)
     }
 
     cells.append(map)
@@ -223,6 +260,31 @@ spec fn bounds_square(weather: Weather, layer: Layer, row: Int, column: Int) -> 
     and weather.bounds(layer[row + 1][column + 1])
 }
 
+spec fn has_corner_waves(weather: Weather, layer: Layer, row: Int, column: Int) -> Bool {
+  require 0 <= row < layer.size - 1,
+    0 <= column < layer[row].size - 1,
+    column < layer[row + 1].size - 1
+
+  weather.wave == layer[row][column].wave
+    or weather.wave == layer[row][column + 1].wave
+    or weather.wave == layer[row + 1][column].wave
+    or weather.wave == layer[row + 1][column + 1].wave
+}
+
+proof fn corner_has_waves(
+  weather: Weather,
+  layer: Layer,
+  samples: [Sample],
+  coverage: Coverage,
+  hour: Int,
+  cell: Cell,
+) {
+  require is_layer_of(layer, samples, coverage, hour), coverage.extent().has(cell)
+  claim if is_height(weather.wave) and has_corner_waves(weather, layer, cell.row, cell.column) {
+    has_waves_at(samples, hour, coverage, cell.row, cell.column)
+  }
+}
+
 // Returns the cells for a step of time, a row after another.
 fn cells_between(before: Layer, after: Layer, coverage: Coverage) -> List<Weather> {
   proved require has_every_point(before, coverage) and has_every_point(after, coverage)
@@ -231,6 +293,13 @@ fn cells_between(before: Layer, after: Layer, coverage: Coverage) -> List<Weathe
     every column in 0..coverage.longitudes.cells {
       bounds_square(result[row * coverage.longitudes.cells + column], before, row, column)
         and bounds_square(result[row * coverage.longitudes.cells + column], after, row, column)
+    }
+  }
+
+  claim every row in 0..coverage.latitudes.cells {
+    every column in 0..coverage.longitudes.cells {
+      has_corner_waves(result[row * coverage.longitudes.cells + column], before, row, column)
+        or has_corner_waves(result[row * coverage.longitudes.cells + column], after, row, column)
     }
   }
 
@@ -247,6 +316,11 @@ fn row_between(before: Layer, after: Layer, row: Size, coverage: Coverage) -> Li
   claim every column in 0..result.size {
     bounds_square(result[column], before, row, column)
       and bounds_square(result[column], after, row, column)
+  }
+
+  claim every column in 0..result.size {
+    has_corner_waves(result[column], before, row, column)
+      or has_corner_waves(result[column], after, row, column)
   }
 
   edges = List.filled_by(

@@ -401,11 +401,13 @@ test "along any route, at any time and limit, waves are only shown where some we
   islands = Islands.draw(edit rng)
   waypoints = islands.draw_route(edit rng)
   options = "--slowest {rng.below(20)} --fastest {20 + rng.below(60)} --corridor {rng.below(99)}"
-    + " --max-bytes {24 + rng.below(20)}"
+  spare_bytes = rng.below(20)
   with_tool(() => {
     write_file("forecast.csv", islands.text)
     write_file("route.csv", waypoints)
-    expect run_command("{pack} {options}").exit_code == 0
+    too_small = run_command("{pack} {options} --max-bytes 0").stderr
+    [least] = too_small.words().filter_map(word => word.to_int()) else panic("it has one number")
+    expect run_command("{pack} {options} --max-bytes {least + spare_bytes}").exit_code == 0
     chart = decode(read_file_bytes("message") else panic("it was just packed"))
     hours = chart.coverage.hours
     for leg in Route.parse(waypoints).legs {

@@ -1,8 +1,9 @@
 // The shore's half: the `pack` command.
 import cli
 import io
-import ./audit { never_understates_rows }
+import ./audit { invents_no_waves, never_understates_rows }
 import ./corners
+import ./coverage { Cell }
 import ./decoder { decode }
 import ./forecast { Forecast, Sample, SampleReader }
 import ./grid { Grid }
@@ -12,6 +13,7 @@ import ./quality { Quality }
 import ./reach { Voyage }
 import ./route { Route }
 import ./sheet { BadInput }
+import ./straits
 import ./words
 
 pub fn pack(files: Files, options: PackOptions) {
@@ -26,6 +28,19 @@ pub fn pack(files: Files, options: PackOptions) {
   claim before io.save(_, saved) {
     any read_forecast(read) returned forecast {
       read == files and never_understates_rows(decode(saved), forecast, options.max_gap)
+    }
+  }
+
+  // Along the route that was read, it has a wave height only where the rows have one.
+  claim before io.save(_, saved) {
+    any Route.parse(_) returned route {
+      any read_forecast(_) returned forecast {
+        invents_no_waves(
+          decode(saved),
+          forecast,
+          straits.squares_along(route, decode(saved).coverage),
+        )
+      }
     }
   }
 
@@ -78,7 +93,14 @@ pub fn pack(files: Files, options: PackOptions) {
   }
 
   proof corners.a_part_is_on_the_grid(found.coverage, forecast)
-  grid = Grid.of(forecast, found.coverage, options.max_gap)
+  var grid = Grid.of(forecast, found.coverage, options.max_gap)
+  straits.mark(edit grid, straits.squares_along(route, grid.coverage))
+  prove every cell: Cell {
+    if grid.coverage.extent().has(cell) {
+      corners.bounds_forecast(grid.at(cell), forecast, grid.coverage, cell, options.max_gap)
+    }
+  }
+
   bytes = packer.pack(grid, found.is_reachable, options.max_bytes) catch e {
     fail BadInput { problem: "--max-bytes is too small: one box takes {e.least_bytes} bytes" }
   }
