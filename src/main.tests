@@ -109,6 +109,20 @@ test "a forecast file that failed to download is refused" with scenarios {
   })
 }
 
+fn no_line_break(file: Str) -> CommandResult {
+  refusal(1, "{file}: the last line has no line break, so the file may be cut short")
+}
+
+test "a forecast that stops inside its last number is refused" with scenarios {
+  with_tool(() => {
+    write_file("00.csv", one_time("00", "10,90,1"))
+    write_file("06.csv", one_time("06", "10,90,1").trim_end())  // It was to end with 12.5.
+    expect run_command("pack 00.csv 06.csv {voyage} --max-bytes 340 --out message")
+      == no_line_break("06.csv")
+    expect read_file_bytes("message") is none
+  })
+}
+
 test "wherever a storm's file is cut short, the ship isn't shown a breeze" with scenarios {
   storm = one_time("03", "80,270,12")
   size = each(0..=storm.size)
