@@ -123,6 +123,23 @@ test "a forecast that stops inside its last number is refused" with scenarios {
   })
 }
 
+test "a forecast is refused just when it's cut within a line, whatever its lines end with"
+    with scenarios {
+  lines = ["\u{feff}time,lat,lon,wind_kt,wind_from,wave_m", "2027-01-07T03:00Z,0,0,80,270,\"12.5\""]
+  more = ["2027-01-07T03:00Z,0,1,80,270,12.5", "", ""]
+  whole = (lines.join("\n") + "\n" + more.join("\n")).replace("\n", each("\n", "\r\n"))
+  part = whole.bytes[..each(1..=whole.size)]
+  with_tool(() => {
+    write_file("part.csv", part)
+    packed = run_command("{pack} part.csv")
+    if not part.ends_with("\n") {
+      expect packed == no_line_break("part.csv") and read_file_bytes("message") is none
+    } else if part.contains("2027") {
+      expect packed.exit_code == 0
+    }
+  })
+}
+
 test "wherever a storm's file is cut short, the ship isn't shown a breeze" with scenarios {
   storm = one_time("03", "80,270,12")
   size = each(0..=storm.size)

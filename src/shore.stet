@@ -120,12 +120,25 @@ fn read_forecast(files: [cli.File]) -> Forecast {
     }
   }
 
+  // No file stops in the middle of a line.
+  claim never uses files except [files.read]
+  claim if succeeds {
+    every file in files { ends_with_line_break(file.path()) }
+  }
+
   var samples = List<Sample>()
   for file in files {
     add_samples(edit samples, file) catch BadInput(e) { fail e.in_file(file.text()) }
   }
 
   Forecast.of(samples)
+}
+
+// Whether all that's been read of a file shows that its last byte is a line break.
+spec fn ends_with_line_break(path: Path) -> Bool {
+  every contents: List<u8> {
+    if io.holds(path.display(), contents) { contents.last() == '\n' }
+  }
 }
 
 fn add_samples(edit samples: List<Sample>, file: cli.File) {
