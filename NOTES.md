@@ -1,9 +1,7 @@
 # Notes
 
 ## Open questions about the spec
-- **Should a forecast file have to end with a line break?** It needn't, as in any CSV. So a file
-  that's cut inside its last number is believed, and 12.5 m can be read as 1 m at that one point.
-  Asking for the line break would catch that, but would refuse some whole files.
+None.
 
 ## Rules that must always hold
 1. The wind and waves that the ship is shown are never lower than the forecast, anywhere in a box.
@@ -21,6 +19,7 @@
 8. `show` has a line for all the weather that a track passes through, however briefly.
 9. Along the route that was packed, at any time and any byte limit, the ship is never shown a wave
    height in a cell where the forecast has none.
+10. A forecast file that's cut in the middle of a line is never packed.
 
 ## Other rules
 - Forecasts are CSV. GRIB and NetCDF aren't read, though their tools can export it.
@@ -62,7 +61,10 @@
 - Where several rows give the same point and time, the highest number counts, and a blank adds
   nothing. So wind and waves can come from different files, if they're on the same grid and times.
   Each file still needs all six columns.
-- Files are UTF-8 with strict CSV quoting, even in ignored columns, and a cell can't span lines.
+- Files are UTF-8 with strict CSV quoting, even in ignored columns, and a cell can't span lines. A
+  line break is LF or CR LF, and CR alone isn't one.
+- A forecast file that's cut just after a line break can't be told from a whole one. What it lacks is
+  treated as any missing point or time is.
 - Wind above 300 knots, waves above 40 m and negative values are refused, since they're likely to be
   codes for missing data. A wind speed needs a direction.
 - Positions are rounded to a second of arc. A forecast whose rows fill less than about a hundredth

@@ -145,7 +145,7 @@ test "wherever a storm's file is cut short, the ship isn't shown a breeze" with 
   size = each(0..=storm.size)
   with_tool(() => {
     packed = pack_between_breezes(storm[..size])
-    if size >= storm.size - 1 { expect packed.exit_code == 0 }
+    if size == storm.size { expect packed.exit_code == 0 }
     if packed.exit_code == 1 { return }
     [_, _, box] = run_command("boxes message").stdout.lines() else panic("there's one box")
     expect box.ends_with("80 kt     12.0 m")

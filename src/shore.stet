@@ -1,6 +1,7 @@
 // The shore's half: the `pack` command.
 import cli
 import io
+import system
 import ./audit { invents_no_waves, never_understates_rows }
 import ./corners
 import ./coverage { Cell }
@@ -144,6 +145,7 @@ spec fn ends_with_line_break(path: Path) -> Bool {
 fn add_samples(edit samples: List<Sample>, file: cli.File) {
   // A file never passes for read without adding to the forecast.
   claim if succeeds { samples.size > old samples.size }
+  claim if succeeds { ends_with_line_break(file.path()) }
 
   claim every earlier in old samples { samples.has(earlier) }
   claim if succeeds {
@@ -153,10 +155,35 @@ fn add_samples(edit samples: List<Sample>, file: cli.File) {
   }
 
   size_before = samples.size
-  var reader = SampleReader.new()
-  io.reader(file.path()).each_line(line => {
-    if reader.read(line) is some(sample) { samples.push(sample) }
-  })
+  var input = io.reader(file.path()), reader = SampleReader.new()
+
+  // `each_line` would pass on an unfinished line too, and half of a number is still a number.
+  var searched = 0
+  while input.fill(searched + 1) > searched {
+    invariant input.name == file.path().display() and input.end == system.no_limit
+    invariant 0 <= searched <= input.buffered().size
+    invariant if input.position() == 0 { samples.size == size_before }
+    invariant every contents: List<u8> {
+      if io.holds(file.path().display(), contents) {
+        input.position() + searched <= contents.size
+          and (input.position() == 0 or contents[input.position() - 1] == '\n')
+      }
+    }
+
+    found = input.buffered()[searched..].find('\n') else {
+      searched = input.buffered().size
+      continue
+    }
+
+    line = input.buffered()[..searched + found]
+    if reader.read(line.strip_suffix("\r") else line) is some(sample) { samples.push(sample) }
+    input.skip(searched + found + 1)
+    searched = 0
+  }
+
+  if searched > 0 {
+    fail BadInput { problem: "the last line has no line break, so the file may be cut short" }
+  }
 
   // Skipping it could lose a whole time, and the times on each side would hide the gap.
   if samples.size == size_before { fail BadInput { problem: "there are no rows of forecast" } }

@@ -1,5 +1,5 @@
 #!/usr/bin/env python3
-"""Runs pack with its standard output on a pipe and on a full disk."""
+"""Runs pack with its standard output on a pipe and on a full disk, and with a piped forecast."""
 import os
 import subprocess
 
@@ -15,10 +15,13 @@ with open("route.csv", "w") as route:
     route.write("lat,lon\n0.5,0.5\n")
 
 
-def pack(out, stdout):
+def command(forecast, out):
     voyage = "--route route.csv --depart 2027-01-07T00:00Z --slowest 10 --fastest 15"
-    arguments = f"pack forecast.csv {voyage} --max-bytes {LIMIT} --out {out}"
-    return subprocess.run([PROGRAM, *arguments.split()], stdout=stdout, check=True).stdout
+    return [PROGRAM, *f"pack {forecast} {voyage} --max-bytes {LIMIT} --out {out}".split()]
+
+
+def pack(out, stdout):
+    return subprocess.run(command("forecast.csv", out), stdout=stdout, check=True).stdout
 
 
 def read(name):
@@ -35,3 +38,11 @@ assert len(piped) <= LIMIT and piped == read("message"), piped
 with open("/dev/full", "wb") as full:
     pack("again", full)
 assert read("again") == piped
+
+# A pipe has to end with a line break too. These lines are longer than one read of it.
+wide = read("forecast.csv").replace(b"\n", b"," + b"x" * 100_000 + b"\r\n")
+cut = subprocess.run(command("/dev/stdin", "wide"), input=wide[:-1], stderr=subprocess.PIPE)
+assert cut.returncode == 1 and b"/dev/stdin: the last line has no line break" in cut.stderr, cut.stderr
+assert not os.path.exists("wide")
+subprocess.run(command("/dev/stdin", "wide"), input=wide, check=True)
+assert read("wide") == piped
