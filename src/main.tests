@@ -455,3 +455,32 @@ test "along any route, at any time and limit, waves are only shown where some we
     }
   })
 }
+
+// Packs a breeze that's given at these hours, for a voyage that takes 12.
+fn pack_at_hours(hours: [Int], options: Str) -> CommandResult {
+  write_file("forecast.csv", steady_forecast(hours, 1, 1, (_, _) => "10,90,1"))
+  write_file("route.csv", "lat,lon\n0.5,0.1\n0.5,0.9")  // A route needs no last line break.
+  run_command("{pack} --slowest 4 --fastest 4 --max-bytes 340 {options}")
+}
+
+test "pack warns of a missing time after its summary, and saves the same message" with scenarios {
+  with_tool(() => {
+    whole = pack_at_hours([0, 3, 6, 9, 12], "--out whole")
+    warning = "Warning: a forecast time may be missing between "
+      + "2027-01-07T03:00Z and 2027-01-07T09:00Z.\n"
+    expect pack_at_hours([0, 3, 9, 12], "") == CommandResult { stderr: whole.stderr + warning }
+    expect read_file_bytes("message") == read_file_bytes("whole")
+  })
+}
+
+test "pack warns of each bridged step in the message's period, earliest first" with scenarios {
+  with_tool(() => {
+    expect pack_at_hours([0, 2, 6, 8, 13, 16, 18, 19], "--max-gap 4").stderr.lines()[4..] == [
+      "Warning: a forecast time may be missing between 2027-01-07T00:00Z and 2027-01-07T02:00Z.",
+      "Warning: a forecast time may be missing between 2027-01-07T02:00Z and 2027-01-07T06:00Z.",
+      "Warning: a forecast time may be missing between 2027-01-07T06:00Z and 2027-01-07T08:00Z.",
+    ]
+
+    expect pack_at_hours([0, 3, 6, 12, 18], "").stderr.lines().size == 4
+  })
+}

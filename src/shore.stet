@@ -7,6 +7,7 @@ import ./corners
 import ./coverage { Cell }
 import ./decoder { decode }
 import ./forecast { Forecast, Sample, SampleReader }
+import ./gaps
 import ./grid { Grid }
 import ./options { Files, PackOptions }
 import ./packer
@@ -111,6 +112,9 @@ pub fn pack(files: Files, options: PackOptions) {
   io.print_error("Packed {chart.boxes.size.with_noun("box", "boxes")} into {bytes.size} bytes.")
   io.print_error(words.coverage_text(chart.coverage))
   io.print_error(Quality.of(chart, grid, found.is_reachable).report())
+  for step in gaps.suspect_steps(forecast.hours, chart.coverage.hours, options.max_gap) {
+    io.print_error(step.warning())
+  }
 }
 
 fn read_forecast(files: [cli.File]) -> Forecast {
