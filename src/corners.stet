@@ -57,7 +57,7 @@ pub spec fn has_waves(forecast: Forecast, coverage: Coverage, cell: Cell) -> Boo
   any at in 1..forecast.hours.size { has_waves_in_step(forecast, coverage, cell, at) }
 }
 
-pub spec fn has_waves_in_step(forecast: Forecast, coverage: Coverage, cell: Cell, at: Int) -> Bool {
+spec fn has_waves_in_step(forecast: Forecast, coverage: Coverage, cell: Cell, at: Int) -> Bool {
   require 1 <= at < forecast.hours.size
 
   (before, after) = (forecast.hours[at - 1], forecast.hours[at])

@@ -1,8 +1,8 @@
 // Turns a forecast's points into cells. A cell's weather is the worst of its eight corners, so it
 // bounds whatever could be interpolated between them.
 import ./corners {
-  Point, bounds_forecast, has_waves, has_waves_at, has_waves_in_step, is_height, is_bounded_by_step,
-  is_at, is_on_grid, point_of, wave_at, wind_at,
+  Point, bounds_forecast, has_waves, has_waves_at, is_height, is_bounded_by_step, is_at, is_on_grid,
+  point_of, wave_at, wind_at,
 }
 import ./coverage { Axis, Cell, Coverage, Index, full_circle }
 import ./forecast { Forecast, Sample, is_on_line, is_on_meridian, is_rising }
@@ -55,14 +55,6 @@ pub fn Grid.of(forecast: Forecast, coverage: Coverage, max_gap: Int) -> Grid {
       }
     }
 
-    invariant every cell: Cell {
-      if coverage.extent().has(cell)
-          and cell.time < time
-          and is_height(cells[cell.time * map_size + place_on_map(coverage, cell)].wave) {
-        has_waves(forecast, coverage, cell)
-      }
-    }
-
     after = hours.partition_point(hour => hour <= coverage.hours.edge(time))
     prove hours[after - 1] == forecast.hours[first + after - 1]
       and hours[after] == forecast.hours[first + after]
@@ -97,18 +89,9 @@ pub fn Grid.of(forecast: Forecast, coverage: Coverage, max_gap: Int) -> Grid {
       }
     } by {
       spec weather = map[place_on_map(coverage, cell)]
-      prove has_corner_waves(weather, layers[after - 1], cell.row, cell.column)
-        or has_corner_waves(weather, layers[after], cell.row, cell.column)
-      corner_has_waves(
-        weather,
-        layers[after - 1],
-        forecast.samples,
-        coverage,
-        hours[after - 1],
-        cell,
-      )
-      corner_has_waves(weather, layers[after], forecast.samples, coverage, hours[after], cell)
-      prove has_waves_in_step(forecast, coverage, cell, first + after)
+      spec samples = forecast.samples
+      corner_has_waves(weather, layers[after - 1], samples, coverage, hours[after - 1], cell)
+      corner_has_waves(weather, layers[after], samples, coverage, hours[after], cell)
     }
 
     cells.append(map)

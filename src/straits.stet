@@ -79,12 +79,6 @@ pub fn mark(edit grid: Grid, squares: [Square]) {
   }
 
   for time in 0..grid.coverage.hours.cells {
-    invariant every cell: Cell {
-      if grid.coverage.extent().has(cell) {
-        grid.at(cell) == marked((old grid).at(cell), cell.time < time and is_in(cell, squares))
-      }
-    }
-
     for done, square in squares {
       invariant every cell: Cell {
         if grid.coverage.extent().has(cell) {
