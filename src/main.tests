@@ -140,6 +140,14 @@ test "a forecast is refused just when it's cut within a line, whatever its lines
   })
 }
 
+test "a forecast may have had its byte-order mark and its CRs added twice" with scenarios {
+  with_tool(() => {
+    packed = run_command(pack)
+    write_file("forecast.csv", "\u{feff}\u{feff}" + forecast_text().replace("\n", "\r\r\n"))
+    expect run_command(pack) == packed
+  })
+}
+
 test "wherever a storm's file is cut short, the ship isn't shown a breeze" with scenarios {
   storm = one_time("03", "80,270,12")
   size = each(0..=storm.size)

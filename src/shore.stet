@@ -179,7 +179,8 @@ fn add_samples(edit samples: List<Sample>, file: cli.File) {
       continue
     }
 
-    line = input.buffered()[..searched + found]
+    var line = input.buffered()[..searched + found]
+    if input.position() == 0 { line = line.strip_prefix("\u{feff}") else line }
     if reader.read(line.strip_suffix("\r") else line) is some(sample) { samples.push(sample) }
     input.skip(searched + found + 1)
     searched = 0
