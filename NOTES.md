@@ -37,9 +37,9 @@ None.
   of the forecast. A voyage that's wholly outside the forecast is refused.
 - A cell that's all land isn't reachable unless the route passes through it, even inside the
   corridor. The waves of a box that's all land are shown as unknown.
-- The route passes through any cell that it comes within a second of arc of, so a route along an edge
-  passes through the cells on both sides. All of the route counts, even where the ship can't get
-  during the message's period.
+- The route passes through any cell that it comes within a second of arc of, so a route along an
+  edge passes through the cells on both sides. All of the route counts, even where the ship can't
+  get during the message's period.
 - A cell on the route that's all land at only some times has unknown waves at just those times. One
   that has sea at any corner has that sea's waves.
 - One unknown cell makes its whole box unknown, for wind or for waves.
@@ -63,8 +63,8 @@ None.
   Each file still needs all six columns.
 - Files are UTF-8 with strict CSV quoting, even in ignored columns, and a cell can't span lines. A
   line break is LF or CR LF, and CR alone isn't one.
-- A forecast file that's cut just after a line break can't be told from a whole one. What it lacks is
-  treated as any missing point or time is.
+- A forecast file that's cut just after a line break can't be told from a whole one. What it lacks
+  is treated as any missing point or time is.
 - Wind above 300 knots, waves above 40 m and negative values are refused, since they're likely to be
   codes for missing data. A wind speed needs a direction.
 - Positions are rounded to a second of arc. A forecast whose rows fill less than about a hundredth
