@@ -10,16 +10,20 @@ None.
    calm.
 4. A message that was damaged or cut short on the way is refused, and no message crashes the ship's
    half.
-5. Every place where the ship could be, at any hour and at any speed in the range, counts as
-   reachable.
+5. Every place where the ship could be, on any of its routes, at any hour and at any speed in the
+   range, counts as reachable.
 6. Detail goes to where the ship could be strictly before anywhere else. Storms are a weight: of two
-   like boxes, the stormy one is split first.
+   like boxes, the stormy one is split first. With limits, false alarms are a weight too.
 7. A message's bytes never change their meaning unless the format's name changes too, so a ship with
    an older program refuses a message that it would misread.
 8. `show` has a line for all the weather that a track passes through, however briefly.
-9. Along the route that was packed, at any time and any byte limit, the ship is never shown a wave
+9. Along each route that was packed, at any time and any byte limit, the ship is never shown a wave
    height in a cell where the forecast has none.
 10. A forecast file that's cut in the middle of a line is never packed.
+11. A track that meets weather that's over a limit or unknown, however briefly, is never called
+    clear.
+12. At the same byte limit, packing with limits never gives more false alarms than packing without.
+13. Reordering or repeating routes doesn't change the message.
 
 ## Other rules
 - Forecasts are CSV. GRIB and NetCDF aren't read, though their tools can export it.
@@ -34,8 +38,9 @@ None.
 - For a ship that's under way, the route starts at its last known position, and `--depart` is the
   time of that position.
 - A message covers the smallest block of latitude, longitude and time that has every reachable cell
-  of the forecast. A voyage that's wholly outside the forecast is refused.
-- A cell that's all land isn't reachable unless the route passes through it, even inside the
+  of the forecast. A route whose voyage is wholly outside the forecast is refused, and the first
+  such route is named.
+- A cell that's all land isn't reachable unless a route passes through it, even inside the
   corridor. The waves of a box that's all land are shown as unknown.
 - The route passes through any cell that it comes within a second of arc of, so a route along an
   edge passes through the cells on both sides. All of the route counts, even where the ship can't
@@ -79,4 +84,12 @@ None.
 - `show` prints a change in the weather at the first whole minute that the ship is in it. Weather
   that it enters and leaves between two minutes gets a line too, with the earlier minute and the
   place where it's entered. So several lines may have the same time.
+- `--wind-limit` and `--wave-limit` are read to about 15 digits, and are compared with the rounded
+  bounds. So at a limit of 35 kt, a forecast of 34.1 kt is over, and isn't a false alarm.
+- If packing for the limits would remove no false alarm, the message is the one without limits.
+- `compare` follows a track as `show` does, to the nearest second of arc. So a ship that reaches a
+  cell's edge just on the minute may meet that cell's weather in the minute before too.
+- A leg that's too short to take a minute is sailed in an instant, and all of its weather counts.
+- The minute that starts as a message's period ends counts as unknown, but a ship that arrives at
+  that instant can be clear.
 - `pack` won't save over one of its inputs, and leaves an earlier message alone if it fails.
