@@ -492,3 +492,68 @@ test "pack warns of each bridged step in the message's period, earliest first" w
     expect pack_at_hours([0, 3, 6, 12, 18], "").stderr.lines().size == 4
   })
 }
+
+// A day of breeze, with three routes east. The south one has a gale until 12:00, and the north one
+// goes through a strait.
+fn with_three_routes(scene: fn()) {
+  breeze = steady_forecast([0, 6, 12, 18, 24], 3, 5, (north, east) => {
+    if north >= 2 and east is 3 | 4 { "20,270,land" } else { "20,270,2" }
+  }).replace("07T24", "08T00")
+
+  with_tool(() => {
+    write_file("forecast.csv", breeze.replace("06:00Z,0,2,20,270,2", "06:00Z,0,2,45,270,4.5"))
+    for row, name in ["south", "middle", "north"] {
+      write_file("{name}.csv", "lat,lon\n{row}.5,0.1\n{row}.5,4.9\n")
+    }
+
+    scene()
+  })
+}
+
+fn pack_routes(options: Str) -> CommandResult {
+  speeds = "--depart 2027-01-07T00:00Z --slowest 12 --fastest 16"
+  run_command("pack forecast.csv {speeds} --corridor 0 --max-bytes 340 --out message {options}")
+}
+
+const both_routes = "--route south.csv --route north.csv"
+
+// Each route reaches ten cells, and three of the twenty are the strait.
+test "the coverage, the straits and the summary take in every route" with scenarios {
+  with_three_routes(() => {
+    expect pack_routes(both_routes).stderr.lines()[1..] == [
+      "Covers 2027-01-07T00:00Z to 2027-01-08T00:00Z, 0.00N to 3.00N, 0.00E east to 5.00E.",
+      "Where the ship could be, wind is overstated by 0.0 kt on average,",
+      "and waves are overstated by 0.00 m on average, but unknown in 15% of the cells.",
+    ]
+
+    expect pack_routes("{both_routes} --max-bytes {each(20, 25, 340)}").exit_code == 0
+    write_file("track.csv", "time,lat,lon\n2027-01-07T03:00Z,2.5,3.5\n")
+    expect run_command("show message track.csv").stdout.ends_with("kt    unknown\n")
+  })
+}
+
+test "reordering or repeating routes doesn't change the message" with scenarios {
+  limit = "--max-bytes {each(24, 28, 340)}"
+  with_three_routes(() => {
+    packed = pack_routes("{both_routes} {limit} --out first")
+    expect packed.exit_code == 0
+    expect pack_routes("--route north.csv {both_routes} {limit}") == packed
+    expect read_file_bytes("message") == read_file_bytes("first")
+  })
+}
+
+test "pack names a route that's outside the forecast, and won't overwrite any route"
+    with scenarios {
+  with_three_routes(() => {
+    write_file("far.csv", "lat,lon\n40,0.1\n40,4.9\n")
+    for routes in ["--route far.csv --route south.csv", "{both_routes} --route far.csv"] {
+      packed = pack_routes(routes)
+      expect packed.exit_code == 1 and read_file_bytes("message") is none
+      expect packed.stderr.starts_with("seacast: far.csv: the voyage is outside the forecast.")
+    }
+
+    expect pack_routes("{both_routes} --out {each("south.csv", "north.csv")}")
+      == refusal(1, "--out is one of the inputs")
+    expect pack_routes("").exit_code == 2
+  })
+}

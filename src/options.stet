@@ -13,7 +13,7 @@ pub type Command =
 pub Command is cli.Cli
 
 pub data PackOptions {
-  route: cli.File,  // a CSV file of waypoints, with the columns lat and lon
+  routes: Files,  // a CSV file of waypoints, with the columns lat and lon
   depart: Time,  // when the ship is at the first waypoint, as in 2027-01-07T06:00Z
   slowest: NotNegative,  // the lowest speed that it may make good along the route
   fastest: Positive,  // the highest
@@ -24,6 +24,7 @@ pub data PackOptions {
 } where slowest <= fastest, "--slowest is above --fastest"
 
 pub PackOptions is cli.Cli {
+  routes as "--route PATH",
   depart as "--depart TIME",
   slowest as "--slowest KNOTS",
   fastest as "--fastest KNOTS",

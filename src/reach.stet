@@ -28,21 +28,46 @@ spec fn is_within(visit: Visit, forecast: Coverage) -> Bool {
     and visit.times.high <= forecast.hours.cells
 }
 
-// Returns the smallest part of the forecast that has every reachable cell, or none if there are no
-// such cells.
-pub fn find(voyage: Voyage, forecast: Coverage) -> Reach? {
+// The voyage at this place in the list reaches no cell of the forecast.
+pub data OutsideForecast { at: Size }
+
+// Returns the smallest part of the forecast that has every cell that's reachable on any voyage.
+pub fn find(voyages: [Voyage], forecast: Coverage) -> Reach fails OutsideForecast {
+  require not voyages.is_empty()
   proved require forecast.longitudes.cells * forecast.longitudes.step <= full_circle
-  claim if result is some(reach) { is_part_of(reach.coverage, forecast) }
+  claim if succeeds { is_part_of(result.coverage, forecast) }
 
   // No cell that the geometry finds is lost by joining visits, cropping or going around the Earth.
   claim every cell: Cell {
-    if forecast.extent().has(cell) and could_be_in(voyage, forecast, cell) {
-      result is some(reach) and is_marked(reach, forecast, cell)
+    every at, voyage in voyages {
+      if forecast.extent().has(cell) and could_be_in(voyage, forecast, cell) {
+        if succeeds {
+          is_marked(result, forecast, cell)
+        } else {
+          fails OutsideForecast(outside) and outside.at != at
+        }
+      }
     }
   }
 
-  visits = find_visits(voyage, forecast)
-  if visits.is_empty() { return none }
+  var visits = List<Visit>()
+  for at, voyage in voyages {
+    found = find_visits(voyage, forecast)
+    if found.is_empty() { fail OutsideForecast { at } }
+    visits.append(found)
+  }
+
+  Reach.of(visits, forecast)
+}
+
+fn Reach.of(visits: [Visit], forecast: Coverage) -> Reach {
+  proved require forecast.longitudes.cells * forecast.longitudes.step <= full_circle
+  proved require every visit in visits { is_within(visit, forecast) }
+  claim is_part_of(result.coverage, forecast)
+  claim every cell: Cell {
+    if has_cell(visits, cell) { is_marked(result, forecast, cell) }
+  }
+
   times = enclosing(visits, visit => visit.times)
   rows = enclosing(visits, visit => Span { low: visit.row, high: visit.row + 1 })
   columns = enclosing_columns(visits, forecast.longitudes)
@@ -54,12 +79,7 @@ pub fn find(voyage: Voyage, forecast: Coverage) -> Reach? {
   }
 
   block = Extent { times, rows, columns }
-  reach = Reach { coverage, is_reachable: marks(visits, coverage, block, forecast) }
-  prove every cell: Cell {
-    if has_cell(visits, cell) { is_marked(reach, forecast, cell) }
-  }
-
-  reach
+  Reach { coverage, is_reachable: marks(visits, coverage, block, forecast) }
 }
 
 // Whether the geometry puts the ship in a cell of the forecast, on any of its legs.

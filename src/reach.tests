@@ -22,7 +22,7 @@ fn voyage_by(waypoints: [Position], slowest: F64, fastest: F64, corridor: F64) -
   Voyage { origin: waypoints[0], legs, departure: 60 * 1000, slowest, fastest, corridor }
 }
 
-fn reach_of(voyage: Voyage) -> Reach { find(voyage, globe) else panic("it's within the forecast") }
+fn reach_of(voyage: Voyage) -> Reach { find([voyage], globe) }
 
 fn Reach.has(self, hours_out: Int, position: Position) -> Bool {
   cell = @coverage.cell_at(60 * (1000 + hours_out), position) else return false
@@ -63,9 +63,48 @@ test "a route that doubles back doesn't make its start reachable meanwhile" {
 
 test "a voyage that's before, after or beside the forecast has no reach" {
   voyage = voyage_by([at(1, 1), at(11, 1)], 12.0, 20.0, 0.0)
-  expect find(Voyage { ..voyage, departure: 60 * each(900, 1241) }, globe) is none
+  untimely = Voyage { ..voyage, departure: 60 * each(900, 1241) }
+  expect find([untimely], globe) fails OutsideForecast { at: 0 }
+  expect find([voyage, untimely, untimely], globe) fails OutsideForecast { at: 1 }
   elsewhere = Axis { start: 100 * degree, step: 2 * degree, cells: 10 }
-  expect find(voyage, Coverage { ..globe, longitudes: elsewhere }) is none
+  expect find([voyage], Coverage { ..globe, longitudes: elsewhere }) fails OutsideForecast { at: 0 }
+}
+
+// Returns the hour, latitude and longitude at which each reachable cell starts.
+fn Reach.corners(self) -> Set<(Int, Int, Int)> {
+  Coverage { hours, latitudes, longitudes } = @coverage
+  var corners = Set<(Int, Int, Int)>()
+  for offset, is_reachable in @is_reachable {
+    if not is_reachable { continue }
+    corners.add(
+      (
+        hours.edge(offset / longitudes.cells / latitudes.cells),
+        latitudes.edge(offset / longitudes.cells % latitudes.cells),
+        longitudes.edge(offset % longitudes.cells) % full_circle,
+      )
+    )
+  }
+
+  corners
+}
+
+test "two voyages reach just the cells that either does, in any order" (seed: u32) {
+  var rng = random.new(seed), voyages = List<Voyage>()
+  for _ in 0..2 {
+    (north, east) = (rng.below(120) - 60, rng.below(360))
+    end = at(north + rng.below(20) - 10, east + rng.below(20) - 10)
+    voyages.push(voyage_by([at(north, east), end], 12.0, 20.0, 60.0))
+  }
+
+  both = find(voyages, globe)
+  expect both.corners() == reach_of(voyages[0]).corners().union(reach_of(voyages[1]).corners())
+  expect find([voyages[1], voyages[0], voyages[1]], globe) == both
+}
+
+test "voyages on each side of the forecast's seam are covered the short way around" {
+  voyages = [-9, 9].map(east => voyage_by([at(1, east), at(3, east)], 12.0, 20.0, 0.0))
+  expect find(voyages, globe).coverage.longitudes
+    == Axis { start: 350 * degree, step: 2 * degree, cells: 10 }
 }
 
 test "a ship that sails at changing speeds, and strays, is always in a reachable cell" (
@@ -189,7 +228,8 @@ test "on any grid, a ship is in a reachable cell at every minute, speed and side
   fastest = pick(edit rng, max(slowest, 1.0), 30.0)
   corridor = pick(edit rng, 0.0, 120.0)
   departure = 60 * 995 + rng.below(600)
-  reach = find(Voyage { origin, legs, departure, slowest, fastest, corridor }, forecast)
+  voyage = Voyage { origin, legs, departure, slowest, fastest, corridor }
+  reach: Reach? = find([voyage], forecast) catch _ { none }
 
   fixes = waypoints.map(waypoint => Fix.of(waypoint))
   length = List.filled_by(fixes.size - 1, at => fixes[at].miles_to(fixes[at + 1])).sum()

@@ -33,33 +33,36 @@ pub fn pack(files: Files, options: PackOptions) {
     }
   }
 
-  // Along the route that was read, it has a wave height only where the rows have one.
+  // Along each route that was read, it has a wave height only where the rows have one.
   claim before io.save(_, saved) {
-    any Route.parse(_) returned route {
-      any read_forecast(_) returned forecast {
-        invents_no_waves(
-          decode(saved),
-          forecast,
-          straits.squares_along(route, decode(saved).coverage),
-        )
+    any read_routes(read) returned routes {
+      read == options.routes and any read_forecast(_) returned forecast {
+        every route in routes {
+          invents_no_waves(
+            decode(saved),
+            forecast,
+            straits.squares_along(route, decode(saved).coverage),
+          )
+        }
       }
     }
   }
 
   // Detail goes where the ship could be at the speeds that the operator gave.
-  claim before reach.find(voyage, searched) {
+  claim before reach.find(voyages, searched) {
     (any read_forecast(_) returned forecast { searched == forecast.coverage })
-      and voyage.departure == options.depart.minute
-      and identical(voyage.slowest, options.slowest)
-      and identical(voyage.fastest, options.fastest)
-      and identical(voyage.corridor, options.corridor)
+      and voyages.size == options.routes.size
+      and every voyage in voyages {
+        voyage.departure == options.depart.minute
+          and identical(voyage.slowest, options.slowest)
+          and identical(voyage.fastest, options.fastest)
+          and identical(voyage.corridor, options.corridor)
+      }
   }
 
   claim before packer.pack(grid, is_reachable, _) {
-    any reach.find(_, _) returned answer {
-      answer is some(found)
-        and found.coverage == grid.coverage
-        and found.is_reachable == is_reachable
+    any reach.find(_, _) returned found {
+      found.coverage == grid.coverage and found.is_reachable == is_reachable
     }
   }
 
@@ -70,33 +73,31 @@ pub fn pack(files: Files, options: PackOptions) {
   claim never uses Stdout except [io.save]
 
   out = options.out.path()
-  for input in files + [options.route] {
+  for input in files + options.routes {
     if io.is_same_file(input.path(), out) {
       fail BadInput { problem: "--out is one of the inputs" }
     }
   }
 
-  route = Route.parse(io.read(options.route.path())) catch BadInput(e) {
-    fail e.in_file(options.route.text())
-  }
-
-  voyage = Voyage {
+  routes = read_routes(options.routes)
+  voyages = routes.map(route => Voyage {
     origin: route.origin,
     legs: route.legs,
     departure: options.depart.minute,
     slowest: options.slowest,
     fastest: options.fastest,
     corridor: options.corridor,
-  }
+  })
 
   forecast = read_forecast(files)
-  found = reach.find(voyage, forecast.coverage) else fail BadInput {
-    problem: "the voyage is outside the forecast. {words.coverage_text(forecast.coverage)}",
+  found = reach.find(voyages, forecast.coverage) catch outside {
+    problem = "the voyage is outside the forecast. {words.coverage_text(forecast.coverage)}"
+    fail BadInput { problem }.in_file(options.routes[outside.at].text())
   }
 
   proof corners.a_part_is_on_the_grid(found.coverage, forecast)
   var grid = Grid.of(forecast, found.coverage, options.max_gap)
-  straits.mark(edit grid, straits.squares_along(route, grid.coverage))
+  straits.mark(edit grid, routes.flat_map(route => straits.squares_along(route, found.coverage)))
   prove every cell: Cell {
     if grid.coverage.extent().has(cell) {
       corners.bounds_forecast(grid.at(cell), forecast, grid.coverage, cell, options.max_gap)
@@ -115,6 +116,18 @@ pub fn pack(files: Files, options: PackOptions) {
   for step in gaps.suspect_steps(forecast.hours, chart.coverage.hours, options.max_gap) {
     io.print_error(step.warning())
   }
+}
+
+fn read_routes(files: [cli.File]) -> List<Route> {
+  claim if succeeds { result.size == files.size }
+
+  var routes = List<Route>()
+  for file in files {
+    route = Route.parse(io.read(file.path())) catch BadInput(e) { fail e.in_file(file.text()) }
+    routes.push(route)
+  }
+
+  routes
 }
 
 fn read_forecast(files: [cli.File]) -> Forecast {
