@@ -557,3 +557,39 @@ test "pack names a route that's outside the forecast, and won't overwrite any ro
     expect pack_routes("").exit_code == 2
   })
 }
+
+const gale_limits = "--wind-limit 34 --wave-limit 4"
+
+test "with limits, pack says what share of the clear cells are false alarms" with scenarios {
+  (options, percent) = each(("", 0), ("--max-bytes 20", 100), ("--max-bytes 20 --wind-limit 0", 0))
+  with_three_routes(() => {
+    packed = pack_routes("{both_routes} {gale_limits} {options}")
+    expect packed.exit_code == 0 and packed.stdout == ""
+    expect packed.stderr.lines()[4..] == ["False alarms: {percent}% of the clear cells."]
+  })
+}
+
+test "false alarms come before any warning" with scenarios {
+  with_tool(() => {
+    expect pack_at_hours([0, 3, 9, 12], gale_limits).stderr.lines()[4..] == [
+      "False alarms: 0% of the clear cells.",
+      "Warning: a forecast time may be missing between 2027-01-07T03:00Z and 2027-01-07T09:00Z.",
+    ]
+  })
+}
+
+test "pack's limits go together, and can't be negative" with scenarios {
+  (options, named) = each(
+    ("--wind-limit 34", "--wave-limit"),
+    ("--wave-limit 4", "--wind-limit"),
+    ("--wind-limit -1 --wave-limit 4", "--wind-limit"),
+    ("--wind-limit 34 --wave-limit -0.1", "--wave-limit"),
+    ("--wind-limit nan --wave-limit 4", "--wind-limit"),
+  )
+
+  with_tool(() => {
+    packed = run_command("{pack} {options}")
+    expect packed.exit_code == 2 and packed.stderr.contains(named)
+    expect read_file_bytes("message") is none
+  })
+}

@@ -1,6 +1,7 @@
 // The command line. The comments on cases and fields are its help.
 import cli
 import ./coverage { Minute }
+import ./limits { Limits }
 import ./sheet { parse_minute, time_example }
 import ./words
 
@@ -19,9 +20,13 @@ pub data PackOptions {
   fastest: Positive,  // the highest
   corridor: NotNegative = 60.0,  // how far it may stray from the route
   max_gap: Hours = 6,  // forecast times further apart than this have unknown weather between them
+  wind_limit: NotNegative?,  // spend bytes on showing where the wind is within this
+  wave_limit: NotNegative?,  // and the waves are within this
   max_bytes: Size,  // the most that the message may take
   out: cli.File,  // where to save the message
-} where slowest <= fastest, "--slowest is above --fastest"
+}
+  where slowest <= fastest, "--slowest is above --fastest",
+    (wind_limit is none) == (wave_limit is none), "--wind-limit and --wave-limit go together"
 
 pub PackOptions is cli.Cli {
   routes as "--route PATH",
@@ -29,7 +34,13 @@ pub PackOptions is cli.Cli {
   slowest as "--slowest KNOTS",
   fastest as "--fastest KNOTS",
   corridor as "--corridor MILES",
-  max_gap as "--max-gap HOURS"
+  max_gap as "--max-gap HOURS",
+  wind_limit as "--wind-limit KNOTS",
+  wave_limit as "--wave-limit METERS"
+}
+
+pub fn PackOptions.limits(self) -> Limits? {
+  Limits { knots: try @wind_limit, meters: try @wave_limit }
 }
 
 pub data ShowOptions {

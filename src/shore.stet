@@ -11,7 +11,7 @@ import ./gaps
 import ./grid { Grid }
 import ./options { Files, PackOptions }
 import ./packer
-import ./quality { Quality }
+import ./quality { FalseAlarms, Quality }
 import ./reach { Voyage }
 import ./route { Route }
 import ./sheet { BadInput }
@@ -113,6 +113,10 @@ pub fn pack(files: Files, options: PackOptions) {
   io.print_error("Packed {chart.boxes.size.with_noun("box", "boxes")} into {bytes.size} bytes.")
   io.print_error(words.coverage_text(chart.coverage))
   io.print_error(Quality.of(chart, grid, found.is_reachable).report())
+  if options.limits() is some(limits) {
+    io.print_error(FalseAlarms.of(chart, grid, found.is_reachable, limits).report())
+  }
+
   for step in gaps.suspect_steps(forecast.hours, chart.coverage.hours, options.max_gap) {
     io.print_error(step.warning())
   }
