@@ -81,3 +81,47 @@ test "the audit refuses a chart that's low in any one cell, or is in the wrong p
   late.coverage.hours.start += 1
   expect not is_safe(late, grid)
 }
+
+test "limits never add false alarms, nor break the byte limit or the bounds" (
+  seed: u32,
+  sides: [Side; 3],
+  spare_bytes: u8,
+) {
+  (grid, is_reachable) = random_grid(seed, sides)
+  limits = Limits { knots: 270.0, meters: 36.0 }
+  counts = [none, some(limits)].map(given => {
+    bytes = pack(grid, is_reachable, 18 + spare_bytes, given)
+    expect bytes.size <= 18 + Int(spare_bytes)
+    var alarms = FalseAlarms {}
+    for at, shown in shown_by(decode(bytes)) {
+      own = grid.cells[at]
+      expect shown.wind >= own.wind and shown.wave >= own.wave
+      if is_reachable[at] and own.wind <= 135 and land < own.wave <= 180 {
+        alarms.clear_cells += 1
+        if shown.wind > 135 or shown.wave > 180 { alarms.count += 1 }
+      }
+    }
+
+    expect FalseAlarms.of(decode(bytes), grid, is_reachable, limits) == alarms
+    alarms.count
+  })
+
+  expect counts[1] <= counts[0]
+}
+
+test "when aiming at false alarms leaves more of them, the message is the one without limits" {
+  limits = Limits { knots: 270.0, meters: 36.0 }
+  var backfires = 0
+  for seed in 0..300 {
+    (grid, is_reachable) = random_grid(seed, [3, 3, 3])
+    plain = pack(grid, is_reachable, 30)
+    counts = [plain, fullest_message(grid, is_reachable, 30, limits)].map(bytes => {
+      FalseAlarms.of(decode(bytes), grid, is_reachable, limits).count
+    })
+
+    expect (pack(grid, is_reachable, 30, limits) == plain) == (counts[1] >= counts[0])
+    if counts[1] > counts[0] { backfires += 1 }
+  }
+
+  expect backfires > 0
+}

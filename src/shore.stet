@@ -22,7 +22,7 @@ pub fn pack(files: Files, options: PackOptions) {
   // What's saved is the audited message, and it's within the limit that the operator gave.
   claim before io.save(_, saved) { saved.size <= options.max_bytes }
   claim before io.save(_, saved) {
-    any packer.pack(_, _, _) returned packed { packed == saved }
+    any packer.pack(_, _, _, _) returned packed { packed == saved }
   }
 
   // Once it's unpacked, it's nowhere lower than the rows that were read, nor known where they
@@ -60,8 +60,8 @@ pub fn pack(files: Files, options: PackOptions) {
       }
   }
 
-  claim before packer.pack(grid, is_reachable, _) {
-    any reach.find(_, _) returned found {
+  claim before packer.pack(grid, is_reachable, _, limits) {
+    identical(limits, options.limits()) and any reach.find(_, _) returned found {
       found.coverage == grid.coverage and found.is_reachable == is_reachable
     }
   }
@@ -104,7 +104,7 @@ pub fn pack(files: Files, options: PackOptions) {
     }
   }
 
-  bytes = packer.pack(grid, found.is_reachable, options.max_bytes) catch e {
+  bytes = packer.pack(grid, found.is_reachable, options.max_bytes, options.limits()) catch e {
     fail BadInput { problem: "--max-bytes is too small: one box takes {e.least_bytes} bytes" }
   }
 

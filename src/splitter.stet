@@ -3,6 +3,7 @@
 import ./coverage { Extent }
 import ./cuts { Cut, Dimension, slice_count, slices, span_of }
 import ./encoder { Node, Split }
+import ./limits { Limits }
 import ./summary { Summary, Survey, Waste }
 
 // `wastes` has the waste that was measured for each node of the tree.
@@ -39,15 +40,15 @@ fn is_more_urgent(a: Candidate, b: Candidate) -> Bool { (a.waste, b.at) > (b.was
 pub fn Splitter.new(survey: Survey) -> Splitter {
   var splitter = Splitter { tree: [], candidates: Heap(), wastes: proof_only([]) }
   whole = survey.grid.coverage.extent()
-  splitter.add_box(whole, survey.summarize(whole))
+  splitter.add_box(whole, survey.summarize(whole), survey.limits)
   splitter
 }
 
-fn Splitter.add_box(edit self, extent: Extent, summary: Summary) {
+fn Splitter.add_box(edit self, extent: Extent, summary: Summary, limits: Limits?) {
   claim @tree == old @tree + [Node { extent, weather: summary.weather() }]
-  claim @wastes == old @wastes + [summary.waste()]
+  claim @wastes == old @wastes + [summary.waste(limits)]
 
-  waste = summary.waste()
+  waste = summary.waste(limits)
   if waste != (0, 0) {
     @candidates.push(Candidate { at: @tree.size, waste }, is_more_urgent)
   }
@@ -85,8 +86,8 @@ pub fn Splitter.split_next(edit self, survey: Survey) -> Bool {
   Proposal { cut, first, second, .. } = best_cut(survey, extent, waste)
   @tree[at].split = Split { cut, first_part: @tree.size }
   parts = cut.parts(extent)
-  @add_box(parts.0, first)
-  @add_box(parts.1, second)
+  @add_box(parts.0, first, survey.limits)
+  @add_box(parts.1, second, survey.limits)
   true
 }
 
@@ -106,8 +107,9 @@ fn best_cut(survey: Survey, extent: Extent, waste: Waste) -> Proposal {
       first = Summary.of_all(summaries[..=place])
       second = Summary.of_all(summaries[place + 1..])
       cut = Cut { dimension, place }
-      left = waste_left(waste, first.waste(), second.waste())
-      score = F64(left) * (1.0 - evenness_discount * evenness(cut, extent))
+      left = waste_left(waste, first.waste(survey.limits), second.waste(survey.limits))
+      mixing = first.cost_of_mixing(survey.limits) + second.cost_of_mixing(survey.limits)
+      score = (F64(left) + mixing) * (1.0 - evenness_discount * evenness(cut, extent))
       if best is some(other) and other.score <= score { continue }
       best = Proposal { cut, first, second, score }
     }

@@ -79,12 +79,12 @@ fn cells_of(sides: [Int]) -> List<Cell> {
 }
 
 // Splits until every box is exact. Returns the tree, and its nodes in the order they were split.
-fn split_all(sides: [Int], spots: [Spot]) -> (List<Node>, List<Size>) {
+fn split_all(sides: [Int], spots: [Spot], limits: Limits?) -> (List<Node>, List<Size>) {
   axes = sides.map(cells => Axis { start: 0, step: 1, cells })
   coverage = Coverage { hours: axes[0], latitudes: axes[1], longitudes: axes[2] }
   grid = Grid { coverage, cells: spots.map(spot => spot.weather) }
   is_reachable = spots.map(spot => spot.is_reachable)
-  survey = Survey(grid, is_reachable)
+  survey = Survey(grid, is_reachable, limits)
   var splitter = Splitter(survey), order = List<Size>()
   while splitter.split_next(survey) {
     at = splitter.tree.find_where(node => node.split?.first_part == splitter.tree.size - 2)
@@ -104,8 +104,15 @@ fn plain_cost(shown: Int, actual: Int, scale: Int, hurricane: Int) -> Int {
   scale * (shown.pow(2) - actual.pow(2)) + shown - actual
 }
 
+fn is_plainly_clear(weather: Weather, limits: Limits) -> Bool {
+  weather.wind != unknown
+    and land < weather.wave < unknown
+    and 2.0 * F64(weather.wind) <= limits.knots
+    and F64(weather.wave) <= 5.0 * limits.meters
+}
+
 // Works out a box's waste a cell at a time.
-fn plain_waste(box: Node, spots: [Spot]) -> Waste {
+fn plain_waste(box: Node, spots: [Spot], limits: Limits?) -> Waste {
   var reachable = 0, others = 0
   for spot in spots.filter(each => box.extent.has(each.cell)) {
     apart = (Int(box.weather.from) - spot.weather.from).abs()
@@ -114,7 +121,10 @@ fn plain_waste(box: Node, spots: [Spot]) -> Waste {
       + if box.weather.wind == unknown { 0 } else { 3 * min(apart, 16 - apart) * spot.weather.wind }
     if spot.is_reachable and spot.weather.wave != land {
       sharing = spots.count(each => each.is_reachable and each.cell.time == spot.cell.time)
-      reachable += cost * (65_536 / (sharing + 1) + 1)
+      is_false_alarm = limits is some(given)
+        and is_plainly_clear(spot.weather, given)
+        and not is_plainly_clear(box.weather, given)
+      reachable += (cost + 15_000 * Int(is_false_alarm)) * (65_536 / (sharing + 1) + 1)
     } else {
       others += cost
     }
@@ -152,8 +162,9 @@ test "in any weather, the box that's split is the most wasteful, and reach comes
     spots.push(Spot { cell, weather, is_reachable: rng.below(3) == 0 })
   }
 
-  (tree, order) = split_all(sides, spots)
-  wastes = tree.map(node => plain_waste(node, spots))
+  limits: Limits? = each(none, Limits { knots: [4.0, 200.0][seed % 2], meters: 30.0 })
+  (tree, order) = split_all(sides, spots, limits)
+  wastes = tree.map(node => plain_waste(node, spots, limits))
   is_wrong = tree.map(node => is_wrong_in_reach(node, spots))
   var boxes: List<Size> = [0]
   for done, at in order {
@@ -185,7 +196,7 @@ test "of two boxes of a size, the stormy one is split first, in wind or waves, w
     Spot { cell, weather, is_reachable: true }
   })
 
-  (tree, order) = split_all(sides, spots)
+  (tree, order) = split_all(sides, spots, each(none, Limits { knots: 20.0, meters: 2.0 }))
   for (size, each_half) in [(8, 1), (4, 2), (2, 4)] {
     boxes = order
       .map(at => tree[at])

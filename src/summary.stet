@@ -2,6 +2,7 @@
 import ./coverage { Cell, Extent }
 import ./grid { Grid }
 import ./layout
+import ./limits { Limits }
 import ./weather { CompassPoint, Level, Weather, compass_points, land, unknown }
 
 // How much a box overstates its reachable cells, and then the others. Since these compare in that
@@ -9,18 +10,23 @@ import ./weather { CompassPoint, Level, Weather, compass_points, land, unknown }
 pub type Waste = (Int, Int)
 
 // A forecast, with how much each of its cells matters.
-pub type Survey { pub readonly grid: read Grid, is_reachable: [Bool], weights: List<Int> }
+pub type Survey {
+  pub readonly grid: read Grid,
+  pub readonly limits: Limits?,
+  is_reachable: [Bool],
+  weights: List<Int>,
+}
 
 // The reachable cells at each time share about this much weight. So a cell counts for more early in
 // the voyage, when there are few places where the ship could be.
 const weight_per_time = 1 << 16
 
-pub fn Survey.new(grid: Grid, is_reachable: [Bool]) -> Survey {
+pub fn Survey.new(grid: Grid, is_reachable: [Bool], limits: Limits? = none) -> Survey {
   require is_reachable.size == grid.cells.size
 
   maps = is_reachable.chunks(layout.map_size(grid.coverage))
   weights = maps.map(map => weight_per_time / (map.count(flag => flag) + 1) + 1)
-  Survey { grid, is_reachable, weights }
+  Survey { grid, limits, is_reachable, weights }
 }
 
 // `hurricane` is the level of 80 knots or 14 m.
@@ -73,6 +79,10 @@ pub proof fn hidden_storms_cost_more(fair: Level, stormy: Level, other: Weather)
 
 // What it costs to be one compass point off, for each level of wind.
 const cost_of_turn = 3
+
+// On the demo, half as much would barely halve the false alarms, and more would remove few others
+// for the detail that it takes from storms.
+const cost_of_false_alarm = 15_000
 
 // Weighted sums for wind or for waves, over the cells in which that's known.
 type Sums { weight: Int = 0, danger: Int = 0 }
@@ -157,11 +167,15 @@ fn Tally.waste(self, bound: Weather) -> Int {
   if bound.wind == unknown { excess } else { excess + cost_of_turn * @misdirection(bound.from) }
 }
 
+// With limits, `clear_weight` is that of the reachable cells that are clear. `alarm_weight` is that
+// of the cells that aren't clear, reachable or not.
 pub type Summary {
   wind: Level = 0,
   wave: Level = 0,
   reachable: Tally = Tally {},
   others: Tally = Tally {},
+  clear_weight: Int = 0,
+  alarm_weight: Int = 0,
 }
 
 pub fn Survey.summarize(self, extent: Extent) -> Summary {
@@ -170,7 +184,11 @@ pub fn Survey.summarize(self, extent: Extent) -> Summary {
     for row in extent.rows.low..extent.rows.high {
       start = layout.offset_of(@grid.coverage, Cell { time, row, column: extent.columns.low })
       end = start + extent.columns.length()
-      summary.add_row(@grid.cells[start..end], @is_reachable[start..end], @weights[time])
+      (cells, is_reachable) = (@grid.cells[start..end], @is_reachable[start..end])
+      summary.add_row(cells, is_reachable, @weights[time])
+      if @limits is some(limits) {
+        summary.judge_row(cells, is_reachable, @weights[time], limits)
+      }
     }
   }
 
@@ -191,6 +209,24 @@ fn Summary.add_row(edit self, cells: [Weather], is_reachable: [Bool], weight: In
   }
 }
 
+fn Summary.judge_row(
+  edit self,
+  cells: [Weather],
+  is_reachable: [Bool],
+  weight: Int,
+  limits: Limits,
+) {
+  require is_reachable.size == cells.size
+
+  for at, cell in cells {
+    if not limits.is_clear(cell) {
+      @alarm_weight += weight
+    } else if is_reachable[at] {
+      @clear_weight += weight
+    }
+  }
+}
+
 pub fn Summary.of_all(parts: [Summary]) -> Summary {
   var total = Summary {}
   for part in parts {
@@ -198,6 +234,8 @@ pub fn Summary.of_all(parts: [Summary]) -> Summary {
     total.wave = max(total.wave, part.wave)
     total.reachable.add(part.reachable)
     total.others.add(part.others)
+    total.clear_weight += part.clear_weight
+    total.alarm_weight += part.alarm_weight
   }
 
   total
@@ -209,7 +247,21 @@ pub fn Summary.weather(self) -> Weather {
   Weather { wind: @wind, wave: @wave, from: tally.best_direction() }
 }
 
-pub fn Summary.waste(self) -> Waste {
+pub fn Summary.waste(self, limits: Limits? = none) -> Waste {
   bound = @weather()
-  (@reachable.waste(bound), @others.waste(bound))
+  (@reachable.waste(bound) + cost_of_false_alarm * @false_alarms(limits), @others.waste(bound))
+}
+
+// Returns the weight of the box's false alarms.
+fn Summary.false_alarms(self, limits: Limits?) -> Int {
+  given = limits else return 0
+  if given.is_clear(Weather { wind: @wind, wave: @wave, from: 0 }) { 0 } else { @clear_weight }
+}
+
+// A cut removes no false alarm unless a whole part is clear, which often takes several cuts. This
+// cost leads toward that, since it's highest when half of a box is clear (it's the Gini impurity).
+pub fn Summary.cost_of_mixing(self, limits: Limits?) -> F64 {
+  (clear, alarming) = (F64(@false_alarms(limits)), F64(@alarm_weight))
+  if clear == 0.0 { return 0.0 }
+  F64(cost_of_false_alarm) * 2.0 * clear * alarming / (clear + alarming)
 }
