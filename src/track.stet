@@ -4,7 +4,7 @@ import ./coverage { Coverage, Minute, Position }
 import ./edges { add_crossings, mark_at }
 import ./route { Route }
 import ./sheet { BadInput, Sheet }
-import ./weather { Weather }
+import ./weather { Weather, unknown_weather }
 
 // `arrivals` has the time at which the ship finishes each leg of the route.
 pub type Track { route: Route, arrivals: List<Minute> }
@@ -39,6 +39,9 @@ pub fn Track.parse(file: [u8]) -> Track {
   Track { route: Route.through(waypoints), arrivals }
 }
 
+pub fn Track.departure(self) -> Minute { @arrivals[0] }
+pub fn Track.arrival(self) -> Minute { @arrivals[@arrivals.size - 1] }
+
 fn Track.position_at(self, minute: Minute) -> Position {
   at = @arrivals.partition_point(arrival => arrival < minute)
   if at == 0 { return @route.origin }
@@ -51,8 +54,9 @@ fn Track.miles_along(self, at: Size, minute: Int) -> F64 {
   min(share, 1.0) * @route.legs[at].miles
 }
 
-// Returns each place where the ship crosses the edge of a cell, from this minute until the next.
-fn Track.crossings(self, coverage: Coverage, minute: Minute) -> List<Position> {
+// Returns each place where the ship crosses the edge of a cell, from this minute until `end`.
+// That's the next minute, or the same one for just the legs that take no time.
+fn Track.crossings(self, coverage: Coverage, minute: Minute, end: Int) -> List<Position> {
   var crossings = List<Position>(), position = @position_at(minute)
   for at in max(@arrivals.partition_point(arrival => arrival < minute), 1)..@arrivals.size {
     if @arrivals[at - 1] > minute { break }
@@ -62,7 +66,7 @@ fn Track.crossings(self, coverage: Coverage, minute: Minute) -> List<Position> {
     (first, last) = if @arrivals[at - 1] == @arrivals[at] {
       (0.0, leg.miles)
     } else {
-      (@miles_along(at, minute), @miles_along(at, minute + 1))
+      (@miles_along(at, minute), @miles_along(at, end))
     }
 
     // At a pole, a leg may begin at another longitude than the last one ended at.
@@ -98,8 +102,7 @@ fn look_up(chart: Chart, minute: Minute, position: Position) -> Reading {
 pub fn Track.each_reading(self, chart: Chart, interval: Int, report: fn(Reading)) {
   require interval > 0
 
-  departure = @arrivals[0]
-  arrival = @arrivals[@arrivals.size - 1]
+  (departure, arrival) = (@departure(), @arrival())
   var reading = look_up(chart, departure, @position_at(departure)), shown: Weather? = none
   while reading.minute < arrival {
     since_regular = (reading.minute - departure) % interval
@@ -123,7 +126,7 @@ fn Track.changes_after(self, reading: Reading, chart: Chart) -> List<Reading> {
   claim every change in result { is_read_from(change, chart) }
 
   var changes = List<Reading>(), weather = reading.weather
-  for position in @crossings(chart.coverage, reading.minute) {
+  for position in @crossings(chart.coverage, reading.minute, reading.minute + 1) {
     entered = look_up(chart, reading.minute, position)
     if entered.weather != weather { changes.push(entered) }
     weather = entered.weather
@@ -132,8 +135,25 @@ fn Track.changes_after(self, reading: Reading, chart: Chart) -> List<Reading> {
   changes
 }
 
+// Returns all the weather that the ship meets during a minute. That includes the minute's start,
+// but its end only if the ship arrives then.
+pub fn Track.weather_during(self, chart: Chart, minute: Minute) -> List<Weather> {
+  // A chart's period includes its last instant, but not the rest of that minute.
+  is_late = minute >= 60 * chart.coverage.hours.end()
+  var met = @weather_passed(chart, minute, if is_late { minute } else { minute + 1 })
+  if is_late and minute < @arrival() { met.push(unknown_weather) }
+  if minute + 1 == @arrival() { met.append(@weather_passed(chart, @arrival(), @arrival())) }
+  met
+}
+
+// Returns this minute's weather in each cell that the ship is in from then until `end`.
+fn Track.weather_passed(self, chart: Chart, minute: Minute, end: Int) -> List<Weather> {
+  positions = [@position_at(minute)] + @crossings(chart.coverage, minute, end)
+  positions.map(position => chart.weather_at(minute, position))
+}
+
 // Before and after a chart's period, everything is unknown.
-fn next_possible_change(chart: Chart, minute: Minute) -> Int? {
+pub fn next_possible_change(chart: Chart, minute: Minute) -> Int? {
   hours = chart.coverage.hours
   if minute > 60 * hours.end() { none } else { max(minute + 1, 60 * hours.start) }
 }

@@ -153,6 +153,10 @@ fn expect_every_look_reported(seed: Int) {
     expect readings.get(reached) is some(reading) and reading.minute <= look.minute + 1
   }
 
+  for look in looks {
+    expect track.weather_during(chart, look.minute).has(look.weather)
+  }
+
   // The ship runs up to 9 miles between two looks.
   for reading in readings[..readings.size - 1] {
     expect looks.any(

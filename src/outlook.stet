@@ -1,0 +1,60 @@
+// Sums up the weather along a track, and judges it by the ship's limits.
+import ./chart { Chart }
+import ./coverage { Minute }
+import ./limits { Limits, is_unknown }
+import ./track { Track, next_possible_change }
+import ./weather { Weather, wave_decimeters, wind_knots }
+
+pub type Verdict = clear | unknown | over
+
+// The highest known bound, in knots or decimeters, and whether one was ever unknown.
+pub data Peak { highest: Int? = none, has_unknown: Bool = false }
+
+pub data Outlook {
+  verdict: Verdict = :clear,
+  wind: Peak = Peak {},
+  waves: Peak = Peak {},
+  minutes_over: Int = 0,
+  minutes_unknown: Int = 0,
+  clear_until: Minute? = none,
+}
+
+pub fn Outlook.of(track: Track, chart: Chart, limits: Limits) -> Outlook {
+  arrival = track.arrival()
+  var outlook = Outlook {}, minute = track.departure()
+  loop {
+    // The minutes outside the chart's period are all alike, but for the last, which may end in it.
+    end = max(min(next_possible_change(chart, minute) else arrival, arrival - 1), minute + 1)
+    outlook.add(track.weather_during(chart, minute), limits, minute, min(end, arrival))
+    if end >= arrival { return outlook }
+    minute = end
+  }
+}
+
+// Adds the minutes from `start` to `end`, in each of which the ship meets this weather.
+fn Outlook.add(edit self, met: [Weather], limits: Limits, start: Minute, end: Int) {
+  for weather in met {
+    @wind.add(wind_knots(weather.wind))
+    @waves.add(wave_decimeters(weather.wave))
+  }
+
+  if met.any(weather => limits.is_over(weather)) {
+    @verdict = :over
+    @minutes_over += end - start
+  }
+
+  if met.any(is_unknown) {
+    if @verdict is :clear { @verdict = :unknown }
+    @minutes_unknown += end - start
+  }
+
+  if @verdict is not :clear and @clear_until is none { @clear_until = start }
+}
+
+fn Peak.add(edit self, bound: Int?) {
+  if bound is some(known) {
+    @highest = max(@highest else known, known)
+  } else {
+    @has_unknown = true
+  }
+}
