@@ -11,6 +11,7 @@ fn run(command: Command) {
   match command {
     :pack(forecasts, options) => shore.pack(forecasts, options)
     :show(message, track, options) => ship.show(message, track, options)
+    :compare(message, tracks, options) => ship.compare(message, tracks, options)
     :boxes(message) => ship.list_boxes(message)
   }
 }

@@ -7,9 +7,10 @@ import ./words
 
 // Squeezes wind and wave forecasts into one small message for a ship, and reads it on board.
 pub type Command =
-  | pack(forecasts: Files, PackOptions)                    // make a message from forecast CSV files
+  | pack(forecasts: Files, PackOptions)  // make a message from forecast CSV files
   | show(message: cli.File, track: cli.File, ShowOptions)  // print the weather along a track
-  | boxes(message: cli.File)                               // print every box in a message
+  | compare(message: cli.File, tracks: Files, CompareOptions)  // weigh tracks against the limits
+  | boxes(message: cli.File)  // print every box in a message
 
 pub Command is cli.Cli
 
@@ -51,6 +52,20 @@ pub data ShowOptions {
 
 pub ShowOptions is cli.Cli {
   depart as "--depart TIME", speed as "--speed KNOTS", interval as "--every HOURS"
+}
+
+pub data CompareOptions {
+  wind_limit: NotNegative,  // the most wind that the ship will take
+  wave_limit: NotNegative,  // the highest waves
+  depart: Time?,            // when to leave the first waypoint, for tracks with no time column
+  speeds: List<Positive>,   // how fast to sail from there
+} where (depart is none) == speeds.is_empty(), "--depart and --speed go together"
+
+pub CompareOptions is cli.Cli {
+  wind_limit as "--wind-limit KNOTS",
+  wave_limit as "--wave-limit METERS",
+  depart as "--depart TIME",
+  speeds as "--speed KNOTS"
 }
 
 pub type Files = List<cli.File> where it.size > 0

@@ -1,10 +1,12 @@
-// The ship's half: the `show` and `boxes` commands.
+// The ship's half: the `show`, `compare` and `boxes` commands.
 import cli
 import io
 import ./chart { Chart, WeatherBox }
 import ./coverage { Coverage, Extent, Minute, Position, is_covered }
 import ./decoder { decode }
-import ./options { ShowOptions }
+import ./limits { Limits }
+import ./options { CompareOptions, ShowOptions }
+import ./outlook { Outlook, Peak }
 import ./route { Route }
 import ./sheet { BadInput }
 import ./track { Reading, Track }
@@ -51,6 +53,27 @@ spec fn tells_weather_at(line: [u8], chart: Chart, minute: Minute, position: Pos
   line.starts_with(place_columns(minute, position))
     and shows(line, chart.weather_at(minute, position))
     and (is_covered(chart.coverage, minute, position) or shows_unknown(line))
+}
+
+// A track at one speed, or at its own times.
+type Passage { name: Text, knots: F64?, track: Track }
+
+pub fn compare(message: cli.File, track_files: [cli.File], options: CompareOptions) {
+  chart = read_chart(message)
+  var passages = List<Passage>()
+  for file in track_files {
+    passages.append(read_passages(file, options) catch BadInput(e) { fail e.in_file(file.text()) })
+  }
+
+  Console.print(coverage_text(chart.coverage))
+  Console.print(outlook_headings)
+  print_outlooks(chart, passages, Limits { knots: options.wind_limit, meters: options.wave_limit })
+}
+
+fn print_outlooks(chart: Chart, passages: [Passage], limits: Limits) {
+  for passage in passages {
+    Console.print(outlook_line(passage, Outlook.of(passage.track, chart, limits)))
+  }
 }
 
 pub fn list_boxes(message: cli.File) {
@@ -101,6 +124,16 @@ fn read_track(file: [u8], options: ShowOptions) -> Track {
   }
 }
 
+// The file is read just once, since it may be a pipe.
+fn read_passages(file: cli.File, options: CompareOptions) -> List<Passage> {
+  (name, bytes) = (file.text(), io.read(file.path()))
+  departure = options.depart else return [Passage { name, knots: none, track: Track.parse(bytes) }]
+  route = Route.parse(bytes)
+  options.speeds.map(knots => {
+    Passage { name, knots, track: Track.at_speed(route, departure.minute, knots) }
+  })
+}
+
 fn reading_line(reading: Reading) -> Text {
   claim result.starts_with(place_columns(reading.minute, reading.position))
   claim shows(result, reading.weather)
@@ -116,6 +149,31 @@ fn place_columns(minute: Minute, position: Position) -> Text {
     + latitude_text(position.latitude).pad_start(8)
     + longitude_text(position.longitude).pad_start(9)
 }
+
+const outlook_headings = "verdict    speed  arrival            max wind  max waves    over  unknown  clear until        track"
+
+fn outlook_line(passage: Passage, outlook: Outlook) -> Text {
+  speed = if passage.knots is some(knots) { "{knots.to_fixed(1)} kt" } else { "-" }
+  clear_until = if outlook.clear_until is some(minute) { time_text(minute) } else { "-" }
+  outlook.verdict.name.pad_end(7)
+    + column(speed, 9)
+    + column(time_text(passage.track.arrival()), 19)
+    + column(peak_text(outlook.wind, knots => "{knots} kt"), 10)
+    + column(peak_text(outlook.waves, tenths => "{tenths / 10}.{tenths % 10} m"), 11)
+    + column(duration_text(outlook.minutes_over), 8)
+    + column(duration_text(outlook.minutes_unknown), 9)
+    + column(clear_until.pad_end(17), 19)
+    + "  {passage.name}"
+}
+
+fn column(entry: Str, width: Size) -> Text { " {entry}".pad_start(width) }
+
+fn peak_text(peak: Peak, bound_text: fn(Int) -> Text) -> Text {
+  highest = peak.highest else return "unknown"
+  bound_text(highest) + if peak.has_unknown { "?" } else { "" }
+}
+
+fn duration_text(minutes: Int) -> Text { "{minutes / 60}:{(minutes % 60).zero_pad(2)}" }
 
 fn box_line(coverage: Coverage, box: WeatherBox) -> Text {
   claim result.starts_with(extent_columns(coverage, box.extent)) and shows(result, box.weather)
