@@ -24,3 +24,9 @@ pub fn Limits.is_clear(self, weather: Weather) -> Bool {
 
   not @is_over(weather) and not is_unknown(weather)
 }
+
+// A box is never clear if the weather anywhere in it is over a limit, or is missing.
+pub proof fn a_clear_bound_hides_nothing(limits: Limits, bound: Weather, actual: Weather) {
+  require bound.bounds(actual), limits.is_clear(bound)
+  claim not limits.is_over(actual) and actual.wind != unknown and actual.wave != unknown
+}

@@ -20,19 +20,51 @@ pub data Outlook {
 }
 
 pub fn Outlook.of(track: Track, chart: Chart, limits: Limits) -> Outlook {
+  // A track is only called clear if the weather is, at every minute and every edge that it crosses.
+  claim if result.verdict is :clear {
+    every at in track.departure()..=track.arrival() { is_clear_from(at, track, chart, limits) }
+  }
+
+  claim (result.verdict is :clear) == (result.clear_until is none)
+
   arrival = track.arrival()
   var outlook = Outlook {}, minute = track.departure()
   loop {
+    invariant if outlook.verdict is :clear {
+      every at in track.departure()..minute { is_clear_from(at, track, chart, limits) }
+    }
+
     // The minutes outside the chart's period are all alike, but for the last, which may end in it.
     end = max(min(next_possible_change(chart, minute) else arrival, arrival - 1), minute + 1)
     outlook.add(track.weather_during(chart, minute), limits, minute, min(end, arrival))
+    prove if outlook.verdict is :clear {
+      end == minute + 1 and is_clear_from(minute, track, chart, limits)
+    }
+
+    prove if outlook.verdict is :clear and end == arrival {
+      is_clear_from(arrival, track, chart, limits)
+    }
+
     if end >= arrival { return outlook }
     minute = end
   }
 }
 
+// Whether the weather is clear where the ship is at a minute, and in each cell that it enters
+// before the next.
+spec fn is_clear_from(minute: Minute, track: Track, chart: Chart, limits: Limits) -> Bool {
+  limits.is_clear(chart.weather_at(minute, track.position_at(minute)))
+    and every place in track.crossings(chart.coverage, minute, min(minute + 1, track.arrival())) {
+      limits.is_clear(chart.weather_at(minute, place))
+    }
+}
+
 // Adds the minutes from `start` to `end`, in each of which the ship meets this weather.
 fn Outlook.add(edit self, met: [Weather], limits: Limits, start: Minute, end: Int) {
+  claim (@verdict is :clear)
+    == ((old @verdict) is :clear and every weather in met { limits.is_clear(weather) })
+  claim (@clear_until is none) == ((old @clear_until) is none and @verdict is :clear)
+
   for weather in met {
     @wind.add(wind_knots(weather.wind))
     @waves.add(wave_decimeters(weather.wave))

@@ -17,6 +17,17 @@ pub fn pack(grid: Grid, is_reachable: [Bool], max_bytes: Size, limits: Limits? =
   claim if succeeds { result.size <= max_bytes }
   claim if succeeds { never_understates(decode(result), grid) }
 
+  // With limits, there are never more false alarms than in the message that's returned without.
+  claim if succeeds and limits is none {
+    result == fullest_message(grid, is_reachable, max_bytes, none)
+  }
+
+  claim if succeeds and limits is some(given) {
+    plain = fullest_message(grid, is_reachable, max_bytes, none)
+    FalseAlarms.of(decode(result), grid, is_reachable, given).count
+      <= FalseAlarms.of(decode(plain), grid, is_reachable, given).count
+  }
+
   var bytes = fullest_message(grid, is_reachable, max_bytes, none)
   if limits is some(given) {
     // Splitting is greedy, so aiming at false alarms can leave more of them.

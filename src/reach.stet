@@ -52,6 +52,14 @@ pub fn find(voyages: [Voyage], forecast: Coverage) -> Reach fails OutsideForecas
 
   var visits = List<Visit>()
   for at, voyage in voyages {
+    invariant every cell: Cell {
+      every done in 0..at {
+        if forecast.extent().has(cell) and could_be_in(voyages[done], forecast, cell) {
+          has_cell(visits, cell)
+        }
+      }
+    }
+
     found = find_visits(voyage, forecast)
     if found.is_empty() { fail OutsideForecast { at } }
     visits.append(found)

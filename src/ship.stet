@@ -59,6 +59,16 @@ spec fn tells_weather_at(line: [u8], chart: Chart, minute: Minute, position: Pos
 type Passage { name: Text, knots: F64?, track: Track }
 
 pub fn compare(message: cli.File, track_files: [cli.File], options: CompareOptions) {
+  claim if fails { Console.print never called }
+
+  // The verdicts are on the message that was read, by the limits that were given.
+  claim if succeeds { print_outlooks called }
+  claim before print_outlooks(judged, _, limits) {
+    identical(limits.knots, options.wind_limit)
+      and identical(limits.meters, options.wave_limit)
+      and any read_chart(file) returned chart { file == message and judged == chart }
+  }
+
   chart = read_chart(message)
   var passages = List<Passage>()
   for file in track_files {
@@ -71,6 +81,14 @@ pub fn compare(message: cli.File, track_files: [cli.File], options: CompareOptio
 }
 
 fn print_outlooks(chart: Chart, passages: [Passage], limits: Limits) {
+  // Each passage gets one line, which begins with its own verdict.
+  claim Console.print.calls.size == passages.size
+  claim before Console.print(line) {
+    passages.get(Console.print.calls.size) is some(passage)
+      and line.starts_with(Outlook.of(passage.track, chart, limits).verdict.name)
+      and line.ends_with(passage.name)
+  }
+
   for passage in passages {
     Console.print(outlook_line(passage, Outlook.of(passage.track, chart, limits)))
   }
@@ -153,6 +171,8 @@ fn place_columns(minute: Minute, position: Position) -> Text {
 const outlook_headings = "verdict    speed  arrival            max wind  max waves    over  unknown  clear until        track"
 
 fn outlook_line(passage: Passage, outlook: Outlook) -> Text {
+  claim result.starts_with(outlook.verdict.name) and result.ends_with(passage.name)
+
   speed = if passage.knots is some(knots) { "{knots.to_fixed(1)} kt" } else { "-" }
   clear_until = if outlook.clear_until is some(minute) { time_text(minute) } else { "-" }
   outlook.verdict.name.pad_end(7)

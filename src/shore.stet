@@ -97,7 +97,8 @@ pub fn pack(files: Files, options: PackOptions) {
 
   proof corners.a_part_is_on_the_grid(found.coverage, forecast)
   var grid = Grid.of(forecast, found.coverage, options.max_gap)
-  straits.mark(edit grid, routes.flat_map(route => straits.squares_along(route, found.coverage)))
+  squares = routes.flat_map(route => straits.squares_along(route, found.coverage))
+  straits.mark(edit grid, squares)
   prove every cell: Cell {
     if grid.coverage.extent().has(cell) {
       corners.bounds_forecast(grid.at(cell), forecast, grid.coverage, cell, options.max_gap)
@@ -106,6 +107,15 @@ pub fn pack(files: Files, options: PackOptions) {
 
   bytes = packer.pack(grid, found.is_reachable, options.max_bytes, options.limits()) catch e {
     fail BadInput { problem: "--max-bytes is too small: one box takes {e.least_bytes} bytes" }
+  }
+
+  prove invents_no_waves(decode(bytes), forecast, squares)
+  prove every route in routes {
+    every square in straits.squares_along(route, found.coverage) { squares.has(square) }
+  }
+
+  prove every route in routes {
+    invents_no_waves(decode(bytes), forecast, straits.squares_along(route, found.coverage))
   }
 
   io.save(out, bytes)

@@ -42,7 +42,7 @@ pub fn Track.parse(file: [u8]) -> Track {
 pub fn Track.departure(self) -> Minute { @arrivals[0] }
 pub fn Track.arrival(self) -> Minute { @arrivals[@arrivals.size - 1] }
 
-fn Track.position_at(self, minute: Minute) -> Position {
+pub fn Track.position_at(self, minute: Minute) -> Position {
   at = @arrivals.partition_point(arrival => arrival < minute)
   if at == 0 { return @route.origin }
   @route.legs[at].position_after(@miles_along(at, minute))
@@ -56,7 +56,7 @@ fn Track.miles_along(self, at: Size, minute: Int) -> F64 {
 
 // Returns each place where the ship crosses the edge of a cell, from this minute until `end`.
 // That's the next minute, or the same one for just the legs that take no time.
-fn Track.crossings(self, coverage: Coverage, minute: Minute, end: Int) -> List<Position> {
+pub fn Track.crossings(self, coverage: Coverage, minute: Minute, end: Int) -> List<Position> {
   var crossings = List<Position>(), position = @position_at(minute)
   for at in max(@arrivals.partition_point(arrival => arrival < minute), 1)..@arrivals.size {
     if @arrivals[at - 1] > minute { break }
@@ -138,12 +138,29 @@ fn Track.changes_after(self, reading: Reading, chart: Chart) -> List<Reading> {
 // Returns all the weather that the ship meets during a minute. That includes the minute's start,
 // but its end only if the ship arrives then.
 pub fn Track.weather_during(self, chart: Chart, minute: Minute) -> List<Weather> {
+  require minute <= @arrival()
+
+  // Nothing is left out, unless it's been counted as unknown.
+  claim result.has(chart.weather_at(minute, @position_at(minute)))
+  claim result.has(unknown_weather) or has_all_from(minute, result, self, chart)
+  claim if minute + 1 == @arrival() { has_all_from(@arrival(), result, self, chart) }
+
   // A chart's period includes its last instant, but not the rest of that minute.
   is_late = minute >= 60 * chart.coverage.hours.end()
-  var met = @weather_passed(chart, minute, if is_late { minute } else { minute + 1 })
-  if is_late and minute < @arrival() { met.push(unknown_weather) }
+  has_arrived = minute == @arrival()
+  var met = @weather_passed(chart, minute, if is_late or has_arrived { minute } else { minute + 1 })
+  if is_late and not has_arrived { met.push(unknown_weather) }
   if minute + 1 == @arrival() { met.append(@weather_passed(chart, @arrival(), @arrival())) }
   met
+}
+
+// Whether a list has the weather where the ship is at a minute, and in each cell that it enters
+// before the next.
+spec fn has_all_from(minute: Minute, met: [Weather], track: Track, chart: Chart) -> Bool {
+  met.has(chart.weather_at(minute, track.position_at(minute)))
+    and every place in track.crossings(chart.coverage, minute, min(minute + 1, track.arrival())) {
+      met.has(chart.weather_at(minute, place))
+    }
 }
 
 // Returns this minute's weather in each cell that the ship is in from then until `end`.
