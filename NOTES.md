@@ -86,6 +86,8 @@ None.
   place where it's entered. So several lines may have the same time.
 - `--wind-limit` and `--wave-limit` are read to about 15 digits, and are compared with the rounded
   bounds. So at a limit of 35 kt, a forecast of 34.1 kt is over, and isn't a false alarm.
+- With limits, a false alarm weighs about as much as showing a calm cell as 140 knots. So the edges
+  of a storm get detail before its inside, which still gets some.
 - If packing for the limits would remove no false alarm, the message is the one without limits.
 - `compare` follows a track as `show` does, to the nearest second of arc. So a ship that reaches a
   cell's edge just on the minute may meet that cell's weather in the minute before too.

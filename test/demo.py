@@ -1,13 +1,14 @@
 #!/usr/bin/env python3
-"""Packs README.md's demo with the built program, with limits and without."""
+"""Runs README.md's demos with the built program, with limits and without."""
 import hashlib
 import os
 import pathlib
 import re
+import shutil
 import subprocess
 import sys
 
-DEMO = pathlib.Path(__file__).resolve().parent.parent / "demo"
+PROJECT = pathlib.Path(__file__).resolve().parent.parent
 
 
 def run(*arguments):
@@ -16,15 +17,16 @@ def run(*arguments):
 
 def pack(options):
     voyage = "--depart 2027-01-07T06:00Z --slowest 11 --fastest 14 --max-bytes 340"
-    return run("pack", "forecast.csv", "--route", DEMO / "route.csv", *f"{voyage} {options}".split()).stderr
+    return run("pack", "forecast.csv", "--route", "demo/route.csv", *f"{voyage} {options}".split()).stderr
 
 
 def storm_boxes(message):
     return sum(int(knots) >= 48 for knots in re.findall(r"(\d+) kt", run("boxes", message).stdout))
 
 
+shutil.copytree(PROJECT / "demo", "demo")
 with open("forecast.csv", "w") as forecast:
-    subprocess.run([sys.executable, DEMO / "make_forecast.py"], stdout=forecast, check=True)
+    subprocess.run([sys.executable, "demo/make_forecast.py"], stdout=forecast, check=True)
 
 # These are the bytes from before there were limits.
 pack("--out plain")
@@ -34,3 +36,9 @@ assert hashlib.sha256(pathlib.Path("plain").read_bytes()).hexdigest().startswith
 summary = pack("--wind-limit 34 --wave-limit 5 --out aimed")
 assert int(re.search(r"False alarms: (\d+)%", summary)[1]) <= 42 / 2, summary
 assert storm_boxes("aimed") > storm_boxes("plain") / 2
+
+limits = "--wind-limit 40 --wave-limit 6"
+pack(f"--route demo/south.csv --slowest 14 --fastest 16 {limits} --out both")
+speeds = "--depart 2027-01-07T06:00Z --speed 14 --speed 15.6"
+table = run(*f"compare both demo/route.csv demo/south.csv {limits} {speeds}".split()).stdout
+assert [line.split()[0] for line in table.splitlines()[2:]] == ["over", "over", "unknown", "clear"], table

@@ -40,3 +40,8 @@ lines = shown.splitlines()[2:]
 assert len(lines) > 56
 for line in lines:
     assert ("unknown" in line) == (line[:17] > "2027-01-17T00:00Z"), line
+
+limits = "--wind-limit 46 --wave-limit 6.6"  # No bound is above these.
+compared = subprocess.check_output([PROGRAM, *f"compare message {voyage} --speed 12 {limits}".split()], text=True)
+[line] = compared.splitlines()[2:]
+assert line.startswith("unknown") and line.endswith("2027-01-17T00:00Z  route.csv"), line
