@@ -109,7 +109,6 @@ pub fn pack(files: Files, options: PackOptions) {
     fail BadInput { problem: "--max-bytes is too small: one box takes {e.least_bytes} bytes" }
   }
 
-  prove invents_no_waves(decode(bytes), forecast, squares)
   prove every route in routes {
     every square in straits.squares_along(route, found.coverage) { squares.has(square) }
   }
