@@ -1,11 +1,12 @@
 # Notes
 
 ## Open questions about the spec
-None.
+- Does `--max-bytes` limit the text that `--text` saves, or the message before it's converted? The
+  text is what's sent and paid for, so rule 2 is kept for it. It then holds about a quarter less.
 
 ## Rules that must always hold
 1. The wind and waves that the ship is shown are never lower than the forecast, anywhere in a box.
-2. A message is never larger than its byte limit.
+2. A message is never larger than its byte limit. As text, its padding and line feeds count too.
 3. A place or a time that the message or the forecast doesn't cover is shown as unknown, never as
    calm.
 4. A message that was damaged or cut short on the way is refused, and no message crashes the ship's
@@ -24,6 +25,9 @@ None.
     clear.
 12. At the same byte limit, packing with limits never gives more false alarms than packing without.
 13. Reordering or repeating routes doesn't change the message.
+14. Any Base64 tool turns a text message into one that a ship's older program can read.
+15. A text message prints just what it would if it were first converted by hand.
+16. A file that's a whole binary message is read as one, even if it could be Base64 too.
 
 ## Other rules
 - Forecasts are CSV. GRIB and NetCDF aren't read, though their tools can export it.
@@ -95,3 +99,6 @@ None.
 - The minute that starts as a message's period ends counts as unknown, but a ship that arrives at
   that instant can be clear.
 - `pack` won't save over one of its inputs, and leaves an earlier message alone if it fails.
+- With `--text`, the sizes in the summary and in "--max-bytes is too small" are those of the text.
+- Text whose last character before the `=` has spare bits that aren't zero is refused, though some
+  Base64 tools would convert it. No encoder writes that, so it was damaged on the way.
