@@ -3,8 +3,8 @@ import cli
 import io
 import ./chart { Chart, WeatherBox }
 import ./coverage { Coverage, Extent, Minute, Position, is_covered }
-import ./decoder { decode }
 import ./limits { Limits }
+import ./mail { decode_either }
 import ./options { CompareOptions, ShowOptions }
 import ./outlook { Outlook, Peak }
 import ./route { Route }
@@ -125,11 +125,13 @@ fn print_boxes(chart: Chart) {
 
 fn read_chart(message: cli.File) -> Chart {
   claim if succeeds {
-    any io.read(path, _) returned bytes { path == message.path() and decode(bytes) == result }
+    any io.read(path, _) returned bytes {
+      path == message.path() and decode_either(bytes) == result
+    }
   }
 
   bytes = io.read(message.path())
-  decode(bytes) catch refusal {
+  decode_either(bytes) catch refusal {
     fail BadInput { problem: refusal.text }.in_file(message.text())
   }
 }

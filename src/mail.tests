@@ -1,0 +1,53 @@
+import ./message
+
+const sample = "sIE9BgKAyhGQHAKA64MBkBwH5NkEBAGBIQtDjPOu2E7OLZooEeqnZM60NOMEU+36gGNev3BVukkldA=="
+
+test "a space, a tab, a CR or an LF may be added anywhere, but no other byte" {
+  chart = decode_either(sample)
+  at = each(0..=sample.size)
+  for byte in 0..256 {
+    text = concat([sample[..at], [u8(byte)], sample[at..]])
+    if byte is 32 | 9 | 13 | 10 {
+      expect decode_either(text) == chart
+    } else {
+      expect decode_either(text) fails :bad_checksum
+    }
+  }
+}
+
+// That includes `-` for `+`, and the last character's spare bits, which the checksum can't see.
+test "text with any one character changed is refused" {
+  at = each(0..sample.size)
+  for byte in 0..256 {
+    text = concat([sample[..at], [u8(byte)], sample[at + 1..]])
+    if text != sample.bytes { expect decode_either(text) fails :bad_checksum }
+  }
+}
+
+test "text that's cut short is refused" {
+  expect decode_either(sample[..each(0..sample.size)]) fails :bad_checksum
+}
+
+test "padding has to be just right" {
+  expect from_text("Zg==") == "f".bytes and from_text("Zm8=") == "fo".bytes
+  expect from_text(each("Zg", "Zg=", "Zg===", "Zm8", "Zm8==", "Zm9v=", "Zm9v====", "Zg==Zg=="))
+    is none
+}
+
+test "a binary message that happens to be Base64 is still read as binary" {
+  message = "BAABAABAA0loGp67"
+  expect from_text(message) is not none
+  expect decode_either(message) == decode(message)
+}
+
+test "text is still read if its indent happens to give it a binary message's checksum" {
+  text = "\t\t\t \t\t\t\t \t   \t\t\t \t\t\t\t \t\t \t \t \t\t\t  {sample}"
+  expect decode(text) fails :malformed
+  expect decode_either(text) == decode_either(sample)
+}
+
+test "a malformed message is called that in either form" {
+  bytes = message.checksum([]).be_bytes()
+  expect decode_either(bytes) fails :malformed
+  expect decode_either(codec.base64(bytes)) fails :malformed
+}
