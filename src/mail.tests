@@ -51,3 +51,14 @@ test "a malformed message is called that in either form" {
   expect decode_either(bytes) fails :malformed
   expect decode_either(codec.base64(bytes)) fails :malformed
 }
+
+test "text is in lines of 64, has the size that was expected, and converts back" {
+  bytes = List.filled_by(each(1..200), at => u8.wrap(37 * at))
+  text = to_text(bytes)
+  lines = text.utf8_lossy().lines()
+  expect text == "{lines.join("\n")}\n".bytes and lines.join("") == codec.base64(bytes)
+  expect lines[..lines.size - 1].all(line => line.size == 64)
+  expect 1 <= lines[lines.size - 1].size <= 64
+  expect text.size == text_size(bytes.size)
+  expect from_text(text) == bytes
+}

@@ -788,3 +788,103 @@ test "text that's been changed, quoted or left without padding shows no weather"
     for printed in read_on_board(mailed) { expect printed == refusal(1, problem) }
   })
 }
+
+// Half a day of weather that worsens to the north and east, from 40°N 60°W.
+fn with_rising_gale(scene: fn()) {
+  southern_knots = [
+    [11, 19, 23, 23, 26, 32, 34, 32],
+    [17, 21, 28, 31, 30, 32, 37, 38],
+    [23, 30, 33, 32, 41, 39, 47, 44],
+  ]
+
+  southern_decimeters = [
+    [12, 19, 21, 29, 32, 41, 45, 44],
+    [30, 37, 39, 36, 50, 48, 52, 62],
+    [37, 44, 46, 54, 57, 66, 70, 69],
+  ]
+
+  var text = "time,lat,lon,wind_kt,wind_from,wave_m\n"
+  for time, hour in ["00", "06", "12"] {
+    for point in 0..24 {
+      (row, column) = (point / 8, point % 8)
+      knots = southern_knots[time][column] + 3 * row
+      from = (200 + 42 * time + 25 * column) % 360
+      meters = F64(southern_decimeters[time][column] + 3 * row) / 10.0
+      text.add("2027-01-07T{hour}:00Z,{40 + row},{column - 60},{knots},{from},{meters}\n")
+    }
+  }
+
+  with_tool(() => {
+    write_file("forecast.csv", text)
+    write_file("route.csv", short_route)
+    scene()
+  })
+}
+
+const pack_gale = "{pack} --fastest 26 --corridor 200 --max-bytes 340"
+
+test "pack saves or prints a message as text, and gives the text's size" with scenarios {
+  boxes = """
+    Covers 2027-01-07T00:00Z to 2027-01-07T12:00Z, 40.00N to 42.00N, 60.00W east to 53.00W.
+    start              end                 south   north     west     east  from  max wind  max waves
+    2027-01-07T00:00Z  2027-01-07T06:00Z  40.00N  41.00N   60.00W   59.00W     W     24 kt      4.0 m
+    2027-01-07T00:00Z  2027-01-07T06:00Z  41.00N  42.00N   60.00W   59.00W     W     28 kt      4.4 m
+    2027-01-07T00:00Z  2027-01-07T06:00Z  40.00N  41.00N   59.00W   58.00W   WNW     32 kt      4.2 m
+    2027-01-07T00:00Z  2027-01-07T06:00Z  40.00N  41.00N   58.00W   57.00W    NW     34 kt      4.2 m
+    2027-01-07T00:00Z  2027-01-07T06:00Z  41.00N  42.00N   59.00W   58.00W   WNW     34 kt      4.6 m
+    2027-01-07T00:00Z  2027-01-07T06:00Z  41.00N  42.00N   58.00W   57.00W    NW     38 kt      4.6 m
+    2027-01-07T06:00Z  2027-01-07T12:00Z  40.00N  41.00N   60.00W   59.00W    NW     34 kt      4.8 m
+    2027-01-07T06:00Z  2027-01-07T12:00Z  41.00N  42.00N   60.00W   59.00W    NW     36 kt      5.0 m
+    2027-01-07T06:00Z  2027-01-07T12:00Z  40.00N  41.00N   59.00W   58.00W   NNW     36 kt      5.0 m
+    2027-01-07T06:00Z  2027-01-07T12:00Z  40.00N  41.00N   58.00W   57.00W   NNW     36 kt      5.8 m
+    2027-01-07T06:00Z  2027-01-07T12:00Z  41.00N  42.00N   59.00W   58.00W   NNW     40 kt      5.2 m
+    2027-01-07T06:00Z  2027-01-07T12:00Z  41.00N  42.00N   58.00W   57.00W   NNW     40 kt      6.0 m
+    2027-01-07T00:00Z  2027-01-07T06:00Z  40.00N  41.00N   57.00W   56.00W    NW     34 kt      5.4 m
+    2027-01-07T00:00Z  2027-01-07T06:00Z  40.00N  41.00N   56.00W   55.00W    NW     36 kt      5.4 m
+    2027-01-07T00:00Z  2027-01-07T06:00Z  41.00N  42.00N   57.00W   55.00W    NW     38 kt      5.6 m
+    2027-01-07T06:00Z  2027-01-07T12:00Z  40.00N  41.00N   57.00W   56.00W   NNE     44 kt      6.0 m
+    2027-01-07T06:00Z  2027-01-07T12:00Z  40.00N  41.00N   56.00W   55.00W   NNE     44 kt      7.0 m
+    2027-01-07T06:00Z  2027-01-07T12:00Z  41.00N  42.00N   57.00W   56.00W   NNE     48 kt      6.4 m
+    2027-01-07T06:00Z  2027-01-07T12:00Z  41.00N  42.00N   56.00W   55.00W   NNE     48 kt      7.2 m
+    2027-01-07T00:00Z  2027-01-07T06:00Z  40.00N  41.00N   55.00W   54.00W   NNE     40 kt      5.6 m
+    2027-01-07T00:00Z  2027-01-07T06:00Z  40.00N  41.00N   54.00W   53.00W   ENE     42 kt      6.6 m
+    2027-01-07T06:00Z  2027-01-07T12:00Z  40.00N  41.00N   55.00W   53.00W   ENE     50 kt      7.4 m
+    2027-01-07T00:00Z  2027-01-07T06:00Z  41.00N  42.00N   55.00W   54.00W   NNE     44 kt      5.8 m
+    2027-01-07T00:00Z  2027-01-07T06:00Z  41.00N  42.00N   54.00W   53.00W   NNE     44 kt      6.8 m
+    2027-01-07T06:00Z  2027-01-07T12:00Z  41.00N  42.00N   55.00W   53.00W   ENE     54 kt      7.6 m
+
+    """
+  with_rising_gale(() => {
+    summary = run_command(pack_gale).stderr.replace("into 58 bytes", "into 82 bytes")
+    expect run_command("{pack_gale} --text") == CommandResult { stderr: summary }
+    expect read_file_bytes("message") == text_message.bytes
+    expect run_command("boxes message") == CommandResult { stdout: boxes }
+
+    // On the simulated disk this is an ordinary file, so test/streams.py tries the real one.
+    expect run_command("{pack_gale} --text --out /dev/stdout") == CommandResult { stderr: summary }
+    expect read_file_bytes("/dev/stdout") == text_message.bytes
+  })
+}
+
+test "text fits the byte limit, and holds the message that's packed for the bytes it has room for"
+    with scenarios {
+  limits = each("", gale_limits)
+  (max_bytes, room) = each((40, 27), (41, 30), (64, 45), (65, 48), (69, 48), (70, 51), (81, 57))
+  with_rising_gale(() => {
+    expect run_command("{pack_gale} {limits} --max-bytes {room} --out binary").exit_code == 0
+    expect run_command("{pack_gale} {limits} --max-bytes {max_bytes} --text").exit_code == 0
+    text = read_file_bytes("message") else panic("it was just packed")
+    expect text.size <= max_bytes
+    expect codec.from_base64(text) == read_file_bytes("binary")
+  })
+}
+
+test "a limit that's too small for text says what would do" with scenarios {
+  with_tool(() => {
+    expect run_command("{pack} --text --max-bytes {each(0, 1, 20, 28)}")
+      == refusal(1, "--max-bytes is too small: one box takes 29 bytes")
+    expect read_file_bytes("message") is none
+    packed = run_command("{pack} --text --max-bytes 29")
+    expect packed.stderr.starts_with("Packed 1 box into 29 bytes.")
+  })
+}

@@ -24,6 +24,7 @@ pub data PackOptions {
   wind_limit: NotNegative?,  // spend bytes on showing where the wind is within this
   wave_limit: NotNegative?,  // and the waves are within this
   max_bytes: Size,  // the most that the message may take
+  is_text: Bool,  // save it as Base64, which has to fit in --max-bytes too
   out: cli.File,  // where to save the message
 }
   where slowest <= fastest, "--slowest is above --fastest",
@@ -37,7 +38,8 @@ pub PackOptions is cli.Cli {
   corridor as "--corridor MILES",
   max_gap as "--max-gap HOURS",
   wind_limit as "--wind-limit KNOTS",
-  wave_limit as "--wave-limit METERS"
+  wave_limit as "--wave-limit METERS",
+  is_text as "--text"
 }
 
 pub fn PackOptions.limits(self) -> Limits? {

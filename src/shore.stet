@@ -9,6 +9,7 @@ import ./decoder { decode }
 import ./forecast { Forecast, Sample, SampleReader }
 import ./gaps
 import ./grid { Grid }
+import ./mail
 import ./options { Files, PackOptions }
 import ./packer
 import ./quality { FalseAlarms, Quality }
@@ -22,14 +23,17 @@ pub fn pack(files: Files, options: PackOptions) {
   // What's saved is the audited message, and it's within the limit that the operator gave.
   claim before io.save(_, saved) { saved.size <= options.max_bytes }
   claim before io.save(_, saved) {
-    any packer.pack(_, _, _, _) returned packed { packed == saved }
+    any packer.pack(_, _, _, _) returned packed {
+      saved == if options.is_text { mail.to_text(packed) } else { packed }
+    }
   }
 
   // Once it's unpacked, it's nowhere lower than the rows that were read, nor known where they
   // aren't.
   claim before io.save(_, saved) {
     any read_forecast(read) returned forecast {
-      read == files and never_understates_rows(decode(saved), forecast, options.max_gap)
+      chart = decode(message_in(saved, options.is_text))
+      read == files and never_understates_rows(chart, forecast, options.max_gap)
     }
   }
 
@@ -37,12 +41,9 @@ pub fn pack(files: Files, options: PackOptions) {
   claim before io.save(_, saved) {
     any read_routes(read) returned routes {
       read == options.routes and any read_forecast(_) returned forecast {
+        chart = decode(message_in(saved, options.is_text))
         every route in routes {
-          invents_no_waves(
-            decode(saved),
-            forecast,
-            straits.squares_along(route, decode(saved).coverage),
-          )
+          invents_no_waves(chart, forecast, straits.squares_along(route, chart.coverage))
         }
       }
     }
@@ -105,8 +106,10 @@ pub fn pack(files: Files, options: PackOptions) {
     }
   }
 
-  bytes = packer.pack(grid, found.is_reachable, options.max_bytes, options.limits()) catch e {
-    fail BadInput { problem: "--max-bytes is too small: one box takes {e.least_bytes} bytes" }
+  room = if options.is_text { mail.capacity(options.max_bytes) } else { options.max_bytes }
+  bytes = packer.pack(grid, found.is_reachable, room, options.limits()) catch e {
+    least = if options.is_text { mail.text_size(e.least_bytes) } else { e.least_bytes }
+    fail BadInput { problem: "--max-bytes is too small: one box takes {least} bytes" }
   }
 
   prove every route in routes {
@@ -117,9 +120,10 @@ pub fn pack(files: Files, options: PackOptions) {
     invents_no_waves(decode(bytes), forecast, straits.squares_along(route, found.coverage))
   }
 
-  io.save(out, bytes)
   chart = decode(bytes) catch _ { panic("the message has been audited") }
-  io.print_error("Packed {chart.boxes.size.with_noun("box", "boxes")} into {bytes.size} bytes.")
+  contents = if options.is_text { mail.to_text(bytes) } else { bytes }
+  io.save(out, contents)
+  io.print_error("Packed {chart.boxes.size.with_noun("box", "boxes")} into {contents.size} bytes.")
   io.print_error(words.coverage_text(chart.coverage))
   io.print_error(Quality.of(chart, grid, found.is_reachable).report())
   if options.limits() is some(limits) {
@@ -129,6 +133,11 @@ pub fn pack(files: Files, options: PackOptions) {
   for step in gaps.suspect_steps(forecast.hours, chart.coverage.hours, options.max_gap) {
     io.print_error(step.warning())
   }
+}
+
+// The binary message that a saved file holds. Text that can't be converted holds no bytes.
+spec fn message_in(saved: [u8], is_text: Bool) -> [u8] {
+  if is_text { mail.from_text(saved) else [] } else { saved }
 }
 
 fn read_routes(files: [cli.File]) -> List<Route> {

@@ -1,5 +1,6 @@
 #!/usr/bin/env python3
-"""Runs pack with its standard output on a pipe and on a full disk, and with a piped forecast."""
+"""Runs pack with its standard output on a pipe, a terminal and a full disk, and with piped input."""
+import base64
 import os
 import subprocess
 
@@ -33,6 +34,15 @@ def read(name):
 pack("message", subprocess.DEVNULL)
 piped = pack("/dev/stdout", subprocess.PIPE)
 assert len(piped) <= LIMIT and piped == read("message"), piped
+
+# Text goes down a pipe too, or to a terminal, which shows each LF as CR LF.
+text = pack("/dev/stdout --text", subprocess.PIPE)
+assert len(text) <= LIMIT and text == base64.b64encode(piped) + b"\n", text
+screen, terminal = os.openpty()
+pack("/dev/stdout --text", terminal)
+os.close(terminal)
+with open(screen, "rb") as shown:
+    assert shown.readline() == text.replace(b"\n", b"\r\n")
 
 # Once it has replaced a message, pack doesn't report a failure.
 with open("/dev/full", "wb") as full:
