@@ -120,9 +120,11 @@ pub fn pack(files: Files, options: PackOptions) {
     invents_no_waves(decode(bytes), forecast, straits.squares_along(route, found.coverage))
   }
 
-  chart = decode(bytes) catch _ { panic("the message has been audited") }
-  contents = if options.is_text { mail.to_text(bytes) } else { bytes }
+  prove never_understates_rows(decode(bytes), forecast, options.max_gap)
+  contents = if options.is_text { mail.to_text(bytes) } else { copy bytes }
+  prove message_in(contents, options.is_text) == bytes
   io.save(out, contents)
+  chart = decode(bytes) catch _ { panic("the message has been audited") }
   io.print_error("Packed {chart.boxes.size.with_noun("box", "boxes")} into {contents.size} bytes.")
   io.print_error(words.coverage_text(chart.coverage))
   io.print_error(Quality.of(chart, grid, found.is_reachable).report())
@@ -137,7 +139,7 @@ pub fn pack(files: Files, options: PackOptions) {
 
 // The binary message that a saved file holds. Text that can't be converted holds no bytes.
 spec fn message_in(saved: [u8], is_text: Bool) -> [u8] {
-  if is_text { mail.from_text(saved) else [] } else { saved }
+  if is_text { mail.converted(saved) else [] } else { saved }
 }
 
 fn read_routes(files: [cli.File]) -> List<Route> {
