@@ -1,5 +1,6 @@
 #!/usr/bin/env python3
-"""Runs README.md's demos with the built program, with limits and without."""
+"""Runs README.md's demos with the built program, as text, and with limits and without."""
+import base64
 import hashlib
 import os
 import pathlib
@@ -7,6 +8,7 @@ import re
 import shutil
 import subprocess
 import sys
+import textwrap
 
 PROJECT = pathlib.Path(__file__).resolve().parent.parent
 
@@ -42,3 +44,14 @@ pack(f"--route demo/south.csv --slowest 14 --fastest 16 {limits} --out both")
 speeds = "--depart 2027-01-07T06:00Z --speed 14 --speed 15.6"
 table = run(*f"compare both demo/route.csv demo/south.csv {limits} {speeds}".split()).stdout
 assert [line.split()[0] for line in table.splitlines()[2:]] == ["over", "over", "unknown", "clear"], table
+
+# The text is what README.md shows, and it's read just as if another tool had converted it.
+assert pack("--text --out mail.txt").startswith("Packed 107 boxes into 338 bytes.")
+text = pathlib.Path("mail.txt").read_text()
+assert textwrap.indent(text, "    ") in (PROJECT / "README.md").read_text()
+pathlib.Path("converted").write_bytes(base64.b64decode(text))
+track = "demo/route.csv --depart 2027-01-07T06:00Z --speed 12.5".split()
+assert run("show", "mail.txt", *track).stdout == run("show", "converted", *track).stdout
+
+pack("--max-bytes 460 --text --out longer.txt")
+assert base64.b64decode(pathlib.Path("longer.txt").read_text()) == pathlib.Path("plain").read_bytes()
