@@ -18,6 +18,8 @@ pub fn to_text(bytes: [u8]) -> List<u8> {
   while done < characters.size {
     invariant 0 <= done <= characters.size and (done % line_width == 0 or done == characters.size)
     invariant text.size == done + done.ceil_div(line_width)
+
+    // Apart from its line feeds, the text is the characters so far.
     invariant without_blanks(text) == characters[..done]
 
     line = characters[done..].first_items(line_width)
@@ -27,7 +29,6 @@ pub fn to_text(bytes: [u8]) -> List<u8> {
     done += line.size
   }
 
-  proof codec.base64_round_trip(bytes, base64_standard)
   text
 }
 

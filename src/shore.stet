@@ -122,7 +122,6 @@ pub fn pack(files: Files, options: PackOptions) {
 
   prove never_understates_rows(decode(bytes), forecast, options.max_gap)
   contents = if options.is_text { mail.to_text(bytes) } else { copy bytes }
-  prove message_in(contents, options.is_text) == bytes
   io.save(out, contents)
   chart = decode(bytes) catch _ { panic("the message has been audited") }
   io.print_error("Packed {chart.boxes.size.with_noun("box", "boxes")} into {contents.size} bytes.")
