@@ -789,6 +789,41 @@ test "text that's been changed, quoted or left without padding shows no weather"
   })
 }
 
+// The detour is the route, but at times when its waves are over 5 m.
+fn with_stormy_detour(scene: fn()) {
+  with_tool(() => {
+    write_file("mail.txt", text_message)
+    write_file("route.csv", "lat,lon\n40.5,-58.8\n40.5,-57.6\n")
+    write_file(
+      "detour.csv",
+      "time,lat,lon\n2027-01-07T07:00Z,40.5,-58.8\n2027-01-07T11:00Z,40.5,-57.6\n",
+    )
+    scene()
+  })
+}
+
+test "a track keeps its own times beside one that needs a departure and speeds" with scenarios {
+  options = "--wind-limit 34 --wave-limit 5 --depart 2027-01-07T00:00Z --speed 13 --speed 8"
+  with_stormy_detour(() => {
+    expect run_command("compare mail.txt detour.csv route.csv {options}").stdout.lines()[2..] == [
+      "over           -  2027-01-07T11:00Z     36 kt      5.8 m    4:00     0:00  2027-01-07T07:00Z  detour.csv",
+      "clear    13.0 kt  2027-01-07T04:13Z     34 kt      4.2 m    0:00     0:00  -                  route.csv",
+      "over      8.0 kt  2027-01-07T06:51Z     36 kt      5.8 m    0:51     0:00  2027-01-07T06:00Z  route.csv",
+    ]
+  })
+}
+
+fn has_own_times(file: Str) -> CommandResult {
+  refusal(1, "{file}: the track has its own times, so --depart and --speed would do nothing")
+}
+
+test "show refuses a departure and a speed for a track that has its own times" with scenarios {
+  with_stormy_detour(() => {
+    expect run_command("show mail.txt detour.csv --depart 2027-01-07T00:00Z --speed 13")
+      == has_own_times("detour.csv")
+  })
+}
+
 // Half a day of weather that worsens to the north and east, from 40°N 60°W.
 fn with_rising_gale(scene: fn()) {
   southern_knots = [
