@@ -824,6 +824,50 @@ test "show refuses a departure and a speed for a track that has its own times" w
   })
 }
 
+// A track in and around `text_message`'s coverage, with its times under this heading.
+fn draw_track(edit rng: random.Rng, heading: Str) -> Text {
+  var rows: List<List<Text>> = [["{heading}", "lat", "lon"]]
+  for at in 0..1 + rng.below(3) {
+    time = "2027-01-07T{(5 * at + rng.below(5)).zero_pad(2)}:00Z"
+    rows.push([time, "{40 + rng.below(3)}.{rng.below(9)}", "-{56 + rng.below(4)}.5"])
+  }
+
+  column = rng.below(3)
+  for edit row in rows { row.swap(0, column) }
+  ["", "\n", "\u{feff}"][rng.below(3)]
+    + rows.map(row => row.join(",")).join(["\n", "\r\n"][rng.below(2)])
+}
+
+test "each track gets the lines that it would alone, whatever it's compared with" (seed: u32)
+    with scenarios {
+  var rng = random.new(seed), sailing = "--depart 2027-01-07T0{rng.below(9)}:00Z"
+  for _ in 0..1 + rng.below(3) { sailing.add(" --speed {8 + rng.below(20)}") }
+  names = List.filled_by(1 + rng.below(4), at => "{at}.csv")
+  compare = "compare mail.txt --wind-limit 34 --wave-limit 5"
+  with_tool(() => {
+    write_file("mail.txt", text_message)
+    var expected = List<Text>(), are_all_timed = true
+    for name in names {
+      is_timed = rng.below(2) == 0
+      are_all_timed = are_all_timed and is_timed
+      headings = if is_timed { ["time", " time ", `"time"`] } else { ["eta", "times", "no time"] }
+      heading = headings[rng.below(3)]
+      write_file(name, draw_track(edit rng, heading))
+      alone = run_command("{compare} {name} {if is_timed { "" } else { sailing }}")
+      expect alone.exit_code == 0
+      for line in alone.stdout.lines()[2..] { expected.push(line) }
+    }
+
+    together = run_command("{compare} {names.join(" ")} {sailing}")
+    if are_all_timed {
+      expect together == has_own_times("0.csv")
+      expect run_command("show mail.txt 0.csv {at_16_knots}") == together
+    } else {
+      expect together.stdout.lines()[2..].join("\n") == expected.join("\n")
+    }
+  })
+}
+
 // Half a day of weather that worsens to the north and east, from 40°N 60°W.
 fn with_rising_gale(scene: fn()) {
   southern_knots = [
