@@ -28,6 +28,7 @@
 14. Any Base64 tool turns a text message into one that a ship's older program can read.
 15. A text message prints just what it would if it were first converted by hand.
 16. A file that's a whole binary message is read as one, even if it could be Base64 too.
+17. A track's verdict never depends on the other tracks that it's compared with.
 
 ## Other rules
 - Forecasts are CSV. GRIB and NetCDF aren't read, though their tools can export it.
@@ -93,6 +94,8 @@
 - With limits, a false alarm weighs about as much as showing a calm cell as 140 knots. So the edges
   of a storm get detail before its inside, which still gets some.
 - If packing for the limits would remove no false alarm, the message is the one without limits.
+- A mistake in the message or in any track is reported before tracks are refused for having their
+  own times. A `time` column that's blank is such a mistake.
 - `compare` follows a track as `show` does, to the nearest second of arc. So a ship that reaches a
   cell's edge just on the minute may meet that cell's weather in the minute before too.
 - A leg that's too short to take a minute is sailed in an instant, and all of its weather counts.

@@ -42,6 +42,15 @@ pub fn Sheet.add_line(edit self, line: [u8]) -> Bool {
   true
 }
 
+pub fn has_column(file: [u8], name: Str) -> Bool {
+  var sheet = Sheet([])
+  for line in file.split('\n') {
+    if sheet.add_line(line) { break }
+  }
+
+  sheet.reader.names.any(heading => heading.trim() == name)
+}
+
 // Here and below, `column` is a position in the names that were given to `new`.
 pub fn Sheet.cell(self, column: Size) -> [u8] { @reader.row[@columns[column]].trim() }
 

@@ -5,10 +5,10 @@ import ./chart { Chart, WeatherBox }
 import ./coverage { Coverage, Extent, Minute, Position, is_covered }
 import ./limits { Limits }
 import ./mail { decode_either }
-import ./options { CompareOptions, ShowOptions }
+import ./options { CompareOptions, Positive, ShowOptions, Time }
 import ./outlook { Outlook, Peak }
 import ./route { Route }
-import ./sheet { BadInput }
+import ./sheet { BadInput, has_column }
 import ./track { Reading, Track }
 import ./weather { unknown }
 import ./words {
@@ -25,13 +25,11 @@ pub fn show(message: cli.File, track_file: cli.File, options: ShowOptions) {
   }
 
   chart = read_chart(message)
-  track = read_track(io.read(track_file.path()), options) catch BadInput(e) {
-    fail e.in_file(track_file.text())
-  }
-
+  speeds: List<Positive> = if options.speed is some(knots) { [knots] } else { [] }
+  passages = read_passages([track_file], options.depart, speeds)
   Console.print(coverage_text(chart.coverage))
   Console.print("time                  lat      lon{words.weather_headings}")
-  print_readings(chart, track, 60 * options.interval)
+  print_readings(chart, passages[0].track, 60 * options.interval)
 }
 
 fn print_readings(chart: Chart, track: Track, interval: Int) {
@@ -70,11 +68,7 @@ pub fn compare(message: cli.File, track_files: [cli.File], options: CompareOptio
   }
 
   chart = read_chart(message)
-  var passages = List<Passage>()
-  for file in track_files {
-    passages.append(read_passages(file, options) catch BadInput(e) { fail e.in_file(file.text()) })
-  }
-
+  passages = read_passages(track_files, options.depart, options.speeds)
   Console.print(coverage_text(chart.coverage))
   Console.print(outlook_headings)
   print_outlooks(chart, passages, Limits { knots: options.wind_limit, meters: options.wave_limit })
@@ -136,22 +130,34 @@ fn read_chart(message: cli.File) -> Chart {
   }
 }
 
-fn read_track(file: [u8], options: ShowOptions) -> Track {
-  if options.depart is some(departure) and options.speed is some(knots) {
-    Track.at_speed(Route.parse(file), departure.minute, knots)
-  } else {
-    Track.parse(file)
+fn read_passages(files: [cli.File], depart: Time?, speeds: [Positive]) -> List<Passage> {
+  var passages = List<Passage>()
+  for file in files {
+    passages.append(read_track(file, depart, speeds) catch BadInput(e) {
+      fail e.in_file(file.text())
+    })
   }
+
+  if depart is not none and passages.all(passage => passage.knots is none) {
+    problem = "the track has its own times, so --depart and --speed would do nothing"
+    fail BadInput { problem }.in_file(files[0].text())
+  }
+
+  passages
 }
 
-// The file is read just once, since it may be a pipe.
-fn read_passages(file: cli.File, options: CompareOptions) -> List<Passage> {
+// Returns one passage for a track that has its own times, or else one at each speed. The file is
+// read just once, since it may be a pipe.
+fn read_track(file: cli.File, depart: Time?, speeds: [Positive]) -> List<Passage> {
   (name, bytes) = (file.text(), io.read(file.path()))
-  departure = options.depart else return [Passage { name, knots: none, track: Track.parse(bytes) }]
-  route = Route.parse(bytes)
-  options.speeds.map(knots => {
-    Passage { name, knots, track: Track.at_speed(route, departure.minute, knots) }
-  })
+  if depart is some(departure) and not has_column(bytes, "time") {
+    route = Route.parse(bytes)
+    speeds.map(knots => {
+      Passage { name, knots, track: Track.at_speed(route, departure.minute, knots) }
+    })
+  } else {
+    [Passage { name, knots: none, track: Track.parse(bytes) }]
+  }
 }
 
 fn reading_line(reading: Reading) -> Text {
