@@ -38,6 +38,12 @@ fn with_tool(scene: fn()) {
 const voyage = "--route route.csv --depart 2027-01-07T00:00Z --slowest 10 --fastest 20"
 const pack = "pack forecast.csv {voyage} --max-bytes 100 --out message"
 
+// Returns a command line with more options, which replace any that it has of the same names.
+fn changed(command: Str, options: Str) -> Text {
+  kept = command.split_text(" --").filter(part => not options.words().has("--{part.cut(' ').0}"))
+  "{kept.join(" --")} {options}"
+}
+
 fn refusal(exit_code: u8, problem: Str) -> CommandResult {
   CommandResult { exit_code, stderr: "seacast: {problem}\n" }
 }
@@ -57,7 +63,7 @@ test "pack saves a message, and says what's in it" with scenarios {
 
 test "with room for only one box, pack says how much is lost" with scenarios {
   with_tool(() => {
-    expect run_command("{pack} --max-bytes 20").stderr.lines()[2..] == [
+    expect run_command(changed(pack, "--max-bytes 20")).stderr.lines()[2..] == [
       "Where the ship could be, wind is overstated by 18.3 kt on average,",
       "and waves are unknown.",
     ]
@@ -67,9 +73,9 @@ test "with room for only one box, pack says how much is lost" with scenarios {
 test "pack saves nothing if the limit is too small, or the voyage is outside the forecast"
     with scenarios {
   with_tool(() => {
-    expect run_command("{pack} --max-bytes 19")
+    expect run_command(changed(pack, "--max-bytes 19"))
       == refusal(1, "--max-bytes is too small: one box takes 20 bytes")
-    late = run_command("{pack} --depart 2027-02-01T00:00Z")
+    late = run_command(changed(pack, "--depart 2027-02-01T00:00Z"))
     expect late.exit_code == 1 and late.stderr.contains("the voyage is outside the forecast")
     expect read_file_bytes("message") is none
   })
@@ -168,11 +174,11 @@ test "pack refuses impossible options, and won't overwrite an input" with scenar
     for option in [
       "--slowest 21", "--fastest 0", "--fastest inf", "--corridor -1", "--depart noon",
     ] {
-      expect run_command("{pack} {option}").exit_code == 2
+      expect run_command(changed(pack, option)).exit_code == 2
     }
 
     for input in ["forecast.csv", "route.csv"] {
-      expect run_command("{pack} --out {input}") == refusal(1, "--out is one of the inputs")
+      expect run_command(changed(pack, "--out {input}")) == refusal(1, "--out is one of the inputs")
     }
   })
 }
@@ -313,7 +319,7 @@ fn pack_through_strait(knots_on_land: Int, max_bytes: Int) -> CommandResult {
   }))
 
   write_file("route.csv", "lat,lon\n0.5,0.1\n0.5,4.9\n")
-  run_command("{pack} --slowest 16 --fastest 16 --corridor 0 --max-bytes {max_bytes}")
+  run_command(changed(pack, "--slowest 16 --fastest 16 --corridor 0 --max-bytes {max_bytes}"))
 }
 
 test "a strait's waves are unknown in a small message, even when the ship isn't due there"
@@ -365,7 +371,7 @@ test "the wind in a strait gets detail before a hurricane inland" with scenarios
     }))
 
     write_file("route.csv", "lat,lon\n0.5,0.1\n0.5,4.9\n")
-    expect run_command("{pack} --corridor 400 --max-bytes 36").exit_code == 0
+    expect run_command(changed(pack, "--corridor 400 --max-bytes 36")).exit_code == 0
     write_file("track.csv", "time,lat,lon\n2027-01-07T09:00Z,0.5,2.5\n")
     expect run_command("show message track.csv").stdout.lines()[2..]
       == ["2027-01-07T09:00Z   0.50N    2.50E     E     22 kt    unknown"]
@@ -379,7 +385,7 @@ test "a coast inside the corridor doesn't cost a voyage its waves" with scenario
     }))
 
     write_file("route.csv", "lat,lon\n0.5,0.1\n0.5,1.9\n")
-    packed = run_command("{pack} --slowest 18 --fastest 18 --corridor 120 --max-bytes 20")
+    packed = run_command(changed(pack, "--slowest 18 --fastest 18 --corridor 120 --max-bytes 20"))
     expect packed.exit_code == 0
     shown = run_command("show message route.csv --depart 2027-01-07T00:00Z --speed 18")
     expect shown.stdout.lines() == [
@@ -445,9 +451,9 @@ test "along any route, at any time and limit, waves are only shown where some we
   with_tool(() => {
     write_file("forecast.csv", islands.text)
     write_file("route.csv", waypoints)
-    too_small = run_command("{pack} {options} --max-bytes 0").stderr
+    too_small = run_command(changed(pack, "{options} --max-bytes 0")).stderr
     [least] = too_small.words().filter_map(word => word.to_int()) else panic("it has one number")
-    expect run_command("{pack} {options} --max-bytes {least + spare_bytes}").exit_code == 0
+    expect run_command(changed(pack, "{options} --max-bytes {least + spare_bytes}")).exit_code == 0
     chart = decode(read_file_bytes("message") else panic("it was just packed"))
     hours = chart.coverage.hours
     for leg in Route.parse(waypoints).legs {
@@ -469,7 +475,7 @@ test "along any route, at any time and limit, waves are only shown where some we
 fn pack_at_hours(hours: [Int], options: Str) -> CommandResult {
   write_file("forecast.csv", steady_forecast(hours, 1, 1, (_, _) => "10,90,1"))
   write_file("route.csv", "lat,lon\n0.5,0.1\n0.5,0.9")  // A route needs no last line break.
-  run_command("{pack} --slowest 4 --fastest 4 --max-bytes 340 {options}")
+  run_command(changed(pack, "--slowest 4 --fastest 4 --max-bytes 340 {options}"))
 }
 
 test "pack warns of a missing time after its summary, and saves the same message" with scenarios {
@@ -513,7 +519,8 @@ fn with_three_routes(scene: fn()) {
 
 fn pack_routes(options: Str) -> CommandResult {
   speeds = "--depart 2027-01-07T00:00Z --slowest 12 --fastest 16"
-  run_command("pack forecast.csv {speeds} --corridor 0 --max-bytes 340 --out message {options}")
+  usual = "pack forecast.csv {speeds} --corridor 0 --max-bytes 340 --out message"
+  run_command(changed(usual, options))
 }
 
 const both_routes = "--route south.csv --route north.csv"
@@ -564,7 +571,7 @@ const gale_limits = "--wind-limit 34 --wave-limit 4"
 test "with limits, pack says what share of the clear cells are false alarms" with scenarios {
   (options, percent) = each(("", 0), ("--max-bytes 20", 100), ("--max-bytes 20 --wind-limit 0", 0))
   with_three_routes(() => {
-    packed = pack_routes("{both_routes} {gale_limits} {options}")
+    packed = pack_routes(changed("{both_routes} {gale_limits}", options))
     expect packed.exit_code == 0 and packed.stdout == ""
     expect packed.stderr.lines()[4..] == ["False alarms: {percent}% of the clear cells."]
   })
@@ -703,7 +710,7 @@ test "compare prints nothing if the message, or any track at any speed, is bad" 
     ] {
       compared = run_command("compare {message} good.csv {track} {gale_limits}")
       expect compared.exit_code == exit_code and compared.stdout == ""
-      expect compared == run_command("show {message} {track}")
+      expect compared == run_command("show {message} {track.replace("--speed 16 ", "")}")
     }
   })
 }
@@ -715,8 +722,8 @@ test "compare needs a track and both limits, and a departure just if it has spee
       "south.csv {at_16_knots}",
       "south.csv {at_16_knots} --wind-limit 34",
       "south.csv {at_16_knots} --wave-limit 4",
-      "south.csv {at_16_knots} {gale_limits} --wind-limit -1",
-      "south.csv {at_16_knots} {gale_limits} --wave-limit -1",
+      "south.csv {at_16_knots} --wind-limit -1 --wave-limit 4",
+      "south.csv {at_16_knots} --wind-limit 34 --wave-limit -1",
       "south.csv {at_16_knots} {gale_limits} --speed 0",
       "south.csv {gale_limits} --speed 16",
       "south.csv {gale_limits} --depart 2027-01-07T00:00Z",
@@ -900,7 +907,7 @@ fn with_rising_gale(scene: fn()) {
   })
 }
 
-const pack_gale = "{pack} --fastest 26 --corridor 200 --max-bytes 340"
+const pack_gale = changed(pack, "--fastest 26 --corridor 200 --max-bytes 340")
 
 test "pack saves or prints a message as text, and gives the text's size" with scenarios {
   boxes = """
@@ -950,8 +957,10 @@ test "text fits the byte limit, and holds the message that's packed for the byte
   limits = each("", gale_limits)
   (max_bytes, room) = each((40, 27), (41, 30), (64, 45), (65, 48), (69, 48), (70, 51), (81, 57))
   with_rising_gale(() => {
-    expect run_command("{pack_gale} {limits} --max-bytes {room} --out binary").exit_code == 0
-    expect run_command("{pack_gale} {limits} --max-bytes {max_bytes} --text").exit_code == 0
+    for options in ["--max-bytes {room} --out binary", "--max-bytes {max_bytes} --text"] {
+      expect run_command(changed(pack_gale, "{limits} {options}")).exit_code == 0
+    }
+
     text = read_file_bytes("message") else panic("it was just packed")
     expect text.size <= max_bytes
     expect codec.from_base64(text) == read_file_bytes("binary")
@@ -960,10 +969,10 @@ test "text fits the byte limit, and holds the message that's packed for the byte
 
 test "a limit that's too small for text says what would do" with scenarios {
   with_tool(() => {
-    expect run_command("{pack} --text --max-bytes {each(0, 1, 20, 28)}")
+    expect run_command(changed(pack, "--text --max-bytes {each(0, 1, 20, 28)}"))
       == refusal(1, "--max-bytes is too small: one box takes 29 bytes")
     expect read_file_bytes("message") is none
-    packed = run_command("{pack} --text --max-bytes 29")
+    packed = run_command(changed(pack, "--text --max-bytes 29"))
     expect packed.stderr.starts_with("Packed 1 box into 29 bytes.")
   })
 }

@@ -17,8 +17,8 @@ def run(*arguments):
     return subprocess.run([os.environ["PROGRAM"], *arguments], check=True, capture_output=True, text=True)
 
 
-def pack(options):
-    voyage = "--depart 2027-01-07T06:00Z --slowest 11 --fastest 14 --max-bytes 340"
+def pack(options, slowest=11, fastest=14, max_bytes=340):
+    voyage = f"--depart 2027-01-07T06:00Z --slowest {slowest} --fastest {fastest} --max-bytes {max_bytes}"
     return run("pack", "forecast.csv", "--route", "demo/route.csv", *f"{voyage} {options}".split()).stderr
 
 
@@ -40,7 +40,7 @@ assert int(re.search(r"False alarms: (\d+)%", summary)[1]) <= 42 / 2, summary
 assert storm_boxes("aimed") > storm_boxes("plain") / 2
 
 limits = "--wind-limit 40 --wave-limit 6"
-pack(f"--route demo/south.csv --slowest 14 --fastest 16 {limits} --out both")
+pack(f"--route demo/south.csv {limits} --out both", slowest=14, fastest=16)
 speeds = "--depart 2027-01-07T06:00Z --speed 14 --speed 15.6"
 table = run(*f"compare both demo/route.csv demo/south.csv {limits} {speeds}".split()).stdout
 assert [line.split()[0] for line in table.splitlines()[2:]] == ["over", "over", "unknown", "clear"], table
@@ -53,5 +53,5 @@ pathlib.Path("converted").write_bytes(base64.b64decode(text))
 track = "demo/route.csv --depart 2027-01-07T06:00Z --speed 12.5".split()
 assert run("show", "mail.txt", *track).stdout == run("show", "converted", *track).stdout
 
-pack("--max-bytes 460 --text --out longer.txt")
+pack("--text --out longer.txt", max_bytes=460)
 assert base64.b64decode(pathlib.Path("longer.txt").read_text()) == pathlib.Path("plain").read_bytes()
