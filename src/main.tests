@@ -733,6 +733,36 @@ test "compare needs a track and both limits, and a departure just if it has spee
   })
 }
 
+test "an option that takes one value is refused if it's given twice, in every command"
+    with scenarios {
+  command = each(
+    changed(pack, "--corridor 30 --max-gap 6 {gale_limits} --out other"),
+    "show message route.csv {at_16_knots} --every 3",
+    "compare message route.csv {at_16_knots} {gale_limits}",
+  )
+
+  with_message(() => {
+    for option in command.split_text(" --").list()[1..] {
+      (name, some(value)) = option.cut(' ') else panic("each has a value")
+      if name == "route" or (name == "speed" and command.starts_with("compare")) { continue }
+      other = if name == "depart" { "2027-01-07T01:00Z" } else { "1{value}" }
+      for again in ["--{name} {value}", "--{name} {other}", "--{name}={other}"] {
+        refused = run_command("{command} {again}")
+        expect refused.exit_code == 2 and refused.stdout == "" and read_file_bytes("other") is none
+        expect refused.stderr.lines() is [error] and error.contains("--{name} was given twice")
+      }
+    }
+
+    expect run_command(command).exit_code == 0
+  })
+}
+
+test "--text takes no value, so it may be given twice" with scenarios {
+  with_tool(() => {
+    expect run_command("{pack} --text --text") == run_command("{pack} --text")
+  })
+}
+
 const text_message = """
   sIE9BgKAyhGQHAKA64MBkBwH5NkEBAGBIQtDjPOu2E7OLZooEeqnZM60NOMEU+36
   gGNev3BVukkldA==
