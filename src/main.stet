@@ -17,7 +17,7 @@ fn run(command: Command) {
 }
 
 fn main() -> u8 {
-  command = cli.read<Command>("seacast") catch e { return cli.report(e) }
+  command = cli.read<Command>("seacast", reject_repeats: true) catch e { return cli.report(e) }
   run(command) catch e {
     return match e {
       BadInput(bad) => io.report(1, "seacast: {system.unquoted_line(bad.problem)}")

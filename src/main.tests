@@ -977,7 +977,8 @@ test "pack saves or prints a message as text, and gives the text's size" with sc
     expect run_command("boxes message") == CommandResult { stdout: boxes }
 
     // On the simulated disk this is an ordinary file, so test/streams.py tries the real one.
-    expect run_command("{pack_gale} --text --out /dev/stdout") == CommandResult { stderr: summary }
+    expect run_command(changed(pack_gale, "--text --out /dev/stdout"))
+      == CommandResult { stderr: summary }
     expect read_file_bytes("/dev/stdout") == text_message.bytes
   })
 }
