@@ -254,6 +254,25 @@ test "show prints a storm whose corner the track cuts between two minutes" with 
   })
 }
 
+test "show has no weather for a ship that enters the area just after the message ends"
+    with scenarios {
+  expected = """
+    Covers 2027-01-07T00:00Z to 2027-01-07T06:00Z, 0.00N to 1.00N, 0.00E east to 1.00E.
+    time                  lat      lon  from  max wind  max waves
+    2027-01-07T05:00Z   0.50N    0.20W     -   unknown    unknown
+    2027-01-07T07:00Z   0.50N    0.20E     -   unknown    unknown
+
+    """
+  with_tool(() => {
+    write_file("calm.txt", "sIE9BgEAkBwBAJAcAf7+DynWRqs=\n")
+    write_file(
+      "track.csv",
+      "time,lat,lon\n2027-01-07T05:00Z,0.5,-0.202\n2027-01-07T07:00Z,0.5,0.198\n",
+    )
+    expect run_command("show calm.txt track.csv") == CommandResult { stdout: expected }
+  })
+}
+
 test "show needs times from the track or from its options" with scenarios {
   with_message(() => {
     expect run_command("show message route.csv")

@@ -48,6 +48,11 @@ test "a ship at anchor knows the weather only during the chart's period" {
     == [(480, unknown), (600, 1), (840, 1), (1200, 1), (1201, unknown), (1320, unknown)]
 }
 
+test "the period's last instant is covered, but not a storm that's entered just after it" {
+  track = Track.parse("time,lat,lon\n1970-01-01T20:00Z,0,0.99\n1970-01-01T20:01Z,0,1.01")
+  expect winds_along(track) == [(1200, 1), (1201, unknown)]
+}
+
 test "each leg of a timed track has its own speed" {
   track =
     Track.parse("time,lat,lon\n1970-01-01T00:00Z,0,0\n1970-01-01T04:00Z,0,1\n1970-01-01T14:00Z,1,1")
