@@ -9,8 +9,8 @@ import ./options { CompareOptions, Positive, ShowOptions, Time }
 import ./outlook { Outlook, Peak }
 import ./route { Route }
 import ./sheet { BadInput, has_column }
-import ./track { Reading, Track }
-import ./weather { unknown }
+import ./track { Reading, Track, is_reached_in_period }
+import ./weather { unknown, unknown_weather }
 import ./words {
   coverage_text, latitude_text, longitude_text, shows, shows_unknown, time_text, weather_columns,
 }
@@ -38,6 +38,11 @@ fn print_readings(chart: Chart, track: Track, interval: Int) {
     any reading_line(reading) returned made {
       made == line and tells_weather_at(line, chart, reading.minute, reading.position)
     }
+  }
+
+  // No line has known weather for a place that the ship only reaches outside the message's period.
+  claim before reading_line(reading) {
+    reading.weather == unknown_weather or is_reached_in_period(reading, track, chart.coverage)
   }
 
   track.each_reading(chart, interval, reading => {

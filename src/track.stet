@@ -92,6 +92,16 @@ pub spec fn is_read_from(reading: Reading, chart: Chart) -> Bool {
   reading.weather == chart.weather_at(reading.minute, reading.position)
 }
 
+// Whether the ship gets to a reading's place during the coverage's period. A reading's minute is
+// rounded down, so that alone doesn't tell.
+pub spec fn is_reached_in_period(reading: Reading, track: Track, coverage: Coverage) -> Bool {
+  Reading { minute, position, .. } = reading
+  end = 60 * coverage.hours.end()
+  60 * coverage.hours.start <= minute <= end
+    and (position == track.position_at(minute)
+      or track.crossings(coverage, minute, min(minute + 1, end)).has(position))
+}
+
 fn look_up(chart: Chart, minute: Minute, position: Position) -> Reading {
   Reading { minute, position, weather: chart.weather_at(minute, position) }
 }
@@ -124,6 +134,9 @@ pub fn Track.each_reading(self, chart: Chart, interval: Int, report: fn(Reading)
 // Returns the changes in the weather from one whole minute's reading until the next minute.
 fn Track.changes_after(self, reading: Reading, chart: Chart) -> List<Reading> {
   claim every change in result { is_read_from(change, chart) }
+  claim every change in result {
+    change.weather == unknown_weather or is_reached_in_period(change, self, chart.coverage)
+  }
 
   var changes = List<Reading>(), weather = reading.weather
   for position in @crossings(chart.coverage, reading.minute, reading.minute + 1) {

@@ -122,11 +122,11 @@ fn checkerboard(south: Int, west: Int) -> Chart {
 fn one_cell(index: Int) -> Span { Span { low: index, high: index + 1 } }
 
 // Sails a random, fast track in and around a checkerboard, and looks at the weather every second.
-fn expect_every_look_reported(seed: Int) {
+fn expect_every_look_reported(seed: Int, departures: [Minute; 2] = [595, 655]) {
   var rng = random.new(seed)
   (south, west) = [(-2, 358), (60, 178), (-70, 20), (86, 0)][rng.below(4)]
   chart = checkerboard(south, west)
-  var waypoints = List<Position>(), arrivals: List<Minute> = [[595, 655][rng.below(2)]]
+  var waypoints = List<Position>(), arrivals: List<Minute> = [departures[rng.below(2)]]
   for at in 0..5 {
     latitude = min((south - 1) * degree + rng.below(6 * degree), 90 * degree)
     longitude = ((west - 1) * degree + rng.below(6 * degree)).floor_mod(full_circle)
@@ -145,7 +145,9 @@ fn expect_every_look_reported(seed: Int) {
     for second in 0..seconds {
       minute = arrivals[at - 1] + second / 60
       position = leg.position_after(leg.miles * F64(second) / F64(seconds))
-      looks.push(Reading { minute, position, weather: chart.weather_at(minute, position) })
+      is_in_period = 10 * 3600 <= 60 * arrivals[at - 1] + second <= 12 * 3600
+      weather = if is_in_period { chart.weather_at(minute, position) } else { unknown_weather }
+      looks.push(Reading { minute, position, weather })
     }
   }
 
@@ -169,6 +171,15 @@ fn expect_every_look_reported(seed: Int) {
         and miles_between(point_of(look.position), point_of(reading.position)) < 9.0
     )
   }
+
+  // Of the minute that starts as the period ends, only the first instant is covered. Places are
+  // compared by distance, since a pole has every longitude.
+  for reading in readings {
+    expect reading.weather == unknown_weather
+      or 600 <= reading.minute < 720
+      or (reading.minute == 720
+        and miles_between(point_of(reading.position), point_of(track.position_at(720))) < 1e-9)
+  }
 }
 
 test "the readings have all the weather that a look every second finds" (seed: u32) {
@@ -176,3 +187,13 @@ test "the readings have all the weather that a look every second finds" (seed: u
 }
 
 test "so do those of a track that has two waypoints at the pole" { expect_every_look_reported(260) }
+
+test "a track that outlasts the period has all the weather until its end, and none after" (
+  seed: u32,
+) {
+  expect_every_look_reported(seed, [715, 720])
+}
+
+test "so does one that's at the pole as the period ends" {
+  expect_every_look_reported(1_571_525_088, [715, 720])
+}
