@@ -29,6 +29,8 @@
 15. A text message prints just what it would if it were first converted by hand.
 16. A file that's a whole binary message is read as one, even if it could be Base64 too.
 17. A track's verdict never depends on the other tracks that it's compared with.
+18. `show` never prints known weather for a place that the ship only reaches outside the message's
+    period.
 
 ## Other rules
 - Forecasts are CSV. GRIB and NetCDF aren't read, though their tools can export it.

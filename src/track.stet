@@ -138,8 +138,9 @@ fn Track.changes_after(self, reading: Reading, chart: Chart) -> List<Reading> {
     change.weather == unknown_weather or is_reached_in_period(change, self, chart.coverage)
   }
 
+  end = if has_ended(chart, reading.minute) { reading.minute } else { reading.minute + 1 }
   var changes = List<Reading>(), weather = reading.weather
-  for position in @crossings(chart.coverage, reading.minute, reading.minute + 1) {
+  for position in @crossings(chart.coverage, reading.minute, end) {
     entered = look_up(chart, reading.minute, position)
     if entered.weather != weather { changes.push(entered) }
     weather = entered.weather
@@ -158,8 +159,7 @@ pub fn Track.weather_during(self, chart: Chart, minute: Minute) -> List<Weather>
   claim result.has(unknown_weather) or has_all_from(minute, result, self, chart)
   claim if minute + 1 == @arrival() { has_all_from(@arrival(), result, self, chart) }
 
-  // A chart's period includes its last instant, but not the rest of that minute.
-  is_late = minute >= 60 * chart.coverage.hours.end()
+  is_late = has_ended(chart, minute)
   has_arrived = minute == @arrival()
   var met = @weather_passed(chart, minute, if is_late or has_arrived { minute } else { minute + 1 })
   if is_late and not has_arrived { met.push(unknown_weather) }
@@ -181,6 +181,9 @@ fn Track.weather_passed(self, chart: Chart, minute: Minute, end: Int) -> List<We
   positions = [@position_at(minute)] + @crossings(chart.coverage, minute, end)
   positions.map(position => chart.weather_at(minute, position))
 }
+
+// A chart's period includes its last instant, but not the rest of that minute.
+fn has_ended(chart: Chart, minute: Minute) -> Bool { minute >= 60 * chart.coverage.hours.end() }
 
 // Before and after a chart's period, everything is unknown.
 pub fn next_possible_change(chart: Chart, minute: Minute) -> Int? {
