@@ -331,6 +331,41 @@ fn steady_forecast(hours: [Int], north: Int, east: Int, weather_at: fn(Int, Int)
   text
 }
 
+test "a cell's wind is from the side of its strongest corner, and not its first" with scenarios {
+  gale = steady_forecast([0, 6], 1, 1, (_, _) => "40,270,4")
+  with_tool(() => {
+    write_file("forecast.csv", gale.replace("T00:00Z,0,0,40,270", "T00:00Z,0,0,38.1,90"))
+    expect run_command(pack).exit_code == 0
+    expect run_command("boxes message").stdout.ends_with("     W     40 kt      4.0 m\n")
+  })
+}
+
+test "of two overlapping files, the stronger wind gives the direction, whichever comes first"
+    with scenarios {
+  weaker =
+    steady_forecast([0, 6], 1, 2, (_, east) => if east < 2 { "38.1,90,4" } else { "44.1,180,4" })
+  stronger = steady_forecast([0, 6], 1, 2, (_, east) => if east < 2 {
+    "40,270,4"
+  } else {
+    "46,315,4"
+  })
+    .replace("T00:00Z,0,0,40,270", "T00:00Z,0,0,38.1,90")
+    .replace("T06:00Z,0,2,46,315", "T06:00Z,0,2,46,45")
+    .replace("T06:00Z,1,2,46,315", "T06:00Z,1,2,45.96,315")
+  files = each("a.csv b.csv", "b.csv a.csv")
+  with_tool(() => {
+    write_file("a.csv", weaker)
+    write_file("b.csv", stronger)
+    write_file("route.csv", "lat,lon\n0.5,0.5\n0.5,1.5\n")
+    command = changed(pack, "--slowest 0 --fastest 12 --max-bytes 340")
+    expect run_command(command.replace("forecast.csv", files)).exit_code == 0
+    expect run_command("boxes message").stdout.lines()[2..] == [
+      "2027-01-07T00:00Z  2027-01-07T06:00Z   0.00N   1.00N    0.00E    1.00E     W     40 kt      4.0 m",
+      "2027-01-07T00:00Z  2027-01-07T06:00Z   0.00N   1.00N    1.00E    2.00E    NE     46 kt      4.0 m",
+    ]
+  })
+}
+
 // Packs a route through a strait from 2°E to 3°E, which the forecast calls land.
 fn pack_through_strait(knots_on_land: Int, max_bytes: Int) -> CommandResult {
   write_file("forecast.csv", steady_forecast([0, 6, 12, 18], 1, 5, (_, east) => {
