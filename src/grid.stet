@@ -232,6 +232,11 @@ fn merged(a: Weather, b: Weather) -> Weather {
   Weather { ..windier, wave: rougher.wave }
 }
 
+// Two rows for one point give it the same weather, whichever comes first.
+pub proof fn rows_merge_in_any_order(point: Weather, a: Weather, b: Weather) {
+  claim merged(merged(point, a), b) == merged(merged(point, b), a)
+}
+
 spec fn bounds_square(weather: Weather, layer: Layer, row: Int, column: Int) -> Bool {
   require 0 <= row < layer.size - 1,
     0 <= column < layer[row].size - 1,

@@ -4,7 +4,7 @@ import random
 import server/scenarios {
   CommandResult, check_all_or_nothing, read_file_bytes, run_command, write_file,
 }
-import ./coverage { degree }
+import ./coverage { Cell, degree }
 import ./decoder { decode }
 import ./route { Route }
 import ./weather { wave_decimeters }
@@ -363,6 +363,84 @@ test "of two overlapping files, the stronger wind gives the direction, whichever
       "2027-01-07T00:00Z  2027-01-07T06:00Z   0.00N   1.00N    0.00E    1.00E     W     40 kt      4.0 m",
       "2027-01-07T00:00Z  2027-01-07T06:00Z   0.00N   1.00N    1.00E    2.00E    NE     46 kt      4.0 m",
     ]
+  })
+}
+
+// A forecast's row, with its wind in hundredths of a knot, or none for a blank.
+data Row { hour: Int, north: Int, east: Int, hundredths: Int?, degrees: Int, waves: Text }
+
+// Returns one to three rows for each point of 2 by 2 by 3 cells. Their winds are nearly equal.
+fn draw_rows(edit rng: random.Rng) -> List<Row> {
+  (least, spread) = ([1, 3790, 29_700][rng.below(3)], [1, 25, 301][rng.below(3)])
+  var rows = List<Row>()
+  for point in 0..36 {
+    for repeat in 0..1 + rng.below(3) {
+      rows.push(Row {
+        hour: 3 * (point / 12),
+        north: point / 4 % 3,
+        east: point % 4,
+        hundredths: if repeat > 0 and rng.below(4) == 0 { none } else { least + rng.below(spread) },
+        degrees: rng.below(361),
+        waves: ["", "land", "1", "2.5", "4"][rng.below(5)],
+      })
+    }
+  }
+
+  rows
+}
+
+// Shuffles the rows into one to three files, and returns their message.
+fn pack_shuffled(edit rng: random.Rng, edit rows: List<Row>, max_bytes: Int) -> List<u8> {
+  rng.shuffle(edit rows)
+  var files = List<Text>()
+  for part in rows.chunks(rows.size.ceil_div(1 + rng.below(3))) {
+    var text = "time,lat,lon,wind_kt,wind_from,wave_m\n"
+    for row in part {
+      knots = if row.hundredths is some(speed) { "{speed}e-2" } else { "" }
+      text.add("2027-01-07T0{row.hour}:00Z,{row.north},{row.east},")
+      text.add("{knots},{row.degrees},{row.waves}\n")
+    }
+
+    write_file("{files.size}.csv", text)
+    files.push("{files.size}.csv")
+  }
+
+  write_file("route.csv", "lat,lon\n1,0\n1,3\n")
+  command = changed(pack, "--fastest 60 --corridor 200 --max-bytes {max_bytes}")
+  expect run_command(command.replace("forecast.csv", files.join(" "))).exit_code == 0
+  read_file_bytes("message") else panic("it was just packed")
+}
+
+test "with room for every cell, each has the direction of the strongest row at its corners" (
+  seed: u32,
+) with scenarios {
+  with_tool(() => {
+    var rng = random.new(seed), rows = draw_rows(edit rng)
+    chart = decode(pack_shuffled(edit rng, edit rows, 340))
+    for at in 0..12 {
+      cell = Cell { time: at / 6, row: at / 3 % 2, column: at % 3 }
+      corners = rows.filter(
+        row => row.hour / 3 - cell.time is 0 | 1
+          and row.north - cell.row is 0 | 1
+          and row.east - cell.column is 0 | 1
+      )
+
+      // These sort by tenths of a knot, highest first, and then clockwise from north.
+      winds = corners.filter_map(row => {
+        (-(try row.hundredths).ceil_div(10), (4 * row.degrees + 45) / 90 % 16)
+      })
+
+      expect winds.sorted()[0].1 == chart.weather_in(cell).from
+    }
+  })
+}
+
+test "reordering a forecast's rows or files never changes the message" (seed: u32) with scenarios {
+  with_tool(() => {
+    var rng = random.new(seed), rows = draw_rows(edit rng)
+    max_bytes = 22 + rng.below(30)
+    first = pack_shuffled(edit rng, edit rows, max_bytes)
+    expect pack_shuffled(edit rng, edit rows, max_bytes) == first
   })
 }
 
