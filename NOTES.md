@@ -31,6 +31,7 @@
 17. A track's verdict never depends on the other tracks that it's compared with.
 18. `show` never prints known weather for a place that the ship only reaches outside the message's
     period.
+19. Reordering a forecast's rows or files never changes the message.
 
 ## Other rules
 - Forecasts are CSV. GRIB and NetCDF aren't read, though their tools can export it.

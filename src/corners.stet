@@ -37,7 +37,7 @@ pub spec fn is_bounded_by_step(
     and bounds_corners(weather, forecast.samples, after, coverage, cell.row, cell.column)
 }
 
-spec fn bounds_corners(
+pub spec fn bounds_corners(
   weather: Weather,
   samples: [Sample],
   hour: Int,
@@ -104,17 +104,18 @@ spec fn bounds_point(weather: Weather, samples: [Sample], point: Point) -> Bool 
 // The highest wind that any row gives for a point, or unknown if none gives one.
 pub spec fn wind_at(samples: [Sample], point: Point) -> Level {
   claim every sample in samples {
-    if is_at(sample, point) and sample.weather.wind != unknown {
-      sample.weather.wind <= result < unknown
+    if is_at(sample, point) and sample.weather.rounded().wind != unknown {
+      sample.weather.rounded().wind <= result < unknown
     }
   }
 
-  claim result == unknown
-    or any sample in samples { is_at(sample, point) and sample.weather.wind == result }
+  claim result == unknown or any sample in samples {
+    is_at(sample, point) and sample.weather.rounded().wind == result
+  }
 
   last = samples.last() else return unknown
   earlier = wind_at(samples[..samples.size - 1], point)
-  if is_at(last, point) { higher(earlier, last.weather.wind) } else { earlier }
+  if is_at(last, point) { higher(earlier, last.weather.rounded().wind) } else { earlier }
 }
 
 // The same for waves.

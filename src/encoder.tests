@@ -45,7 +45,8 @@ fn grow(
   }
 
   tree[at].split = Split { cut, first_part }
-  tree[at].weather = tree[first_part].weather.worst(tree[first_part + 1].weather)
+  (a, b) = (tree[first_part].weather, tree[first_part + 1].weather)
+  tree[at].weather = Weather { wind: max(a.wind, b.wind), wave: max(a.wave, b.wave), from: 0 }
 }
 
 fn random_message(seed: Int) -> (List<u8>, Chart) {

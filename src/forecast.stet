@@ -4,12 +4,12 @@ import ./layout
 import ./numbers { millionths_in }
 import ./sheet { BadInput, Sheet, is_place_in, parse_minute }
 import ./weather {
-  Weather, land, nearest_compass_point, unknown, wave_decimeters, wave_level, wind_knots,
-  wind_level,
+  RowWeather, Weather, blank_row, land, nearest_compass_point, unknown, wave_decimeters, wave_level,
+  wind_knots, wind_tenths,
 }
 
 // The weather at one grid point. There may be tens of millions, so the fields are narrow.
-pub data Sample { hour: i32, latitude: i32, longitude: i32, weather: Weather }
+pub data Sample { hour: i32, latitude: i32, longitude: i32, weather: RowWeather }
 
 pub type Forecast {
   pub readonly samples: List<Sample>,
@@ -74,8 +74,8 @@ pub fn SampleReader.read(edit self, line: [u8]) -> Sample? {
         @sheet.cell(Int(Column.latitude)),
         @sheet.cell(Int(Column.longitude)),
       )
-      and bounds_wind_in(sample.weather, @sheet.cell(Int(Column.wind)))
-      and bounds_waves_in(sample.weather, @sheet.cell(Int(Column.wave)))
+      and bounds_wind_in(sample.weather.rounded(), @sheet.cell(Int(Column.wind)))
+      and bounds_waves_in(sample.weather.rounded(), @sheet.cell(Int(Column.wave)))
   }
 
   if not @sheet.add_line(line) { return none }
@@ -122,9 +122,14 @@ fn SampleReader.hour(edit self) -> i32 {
   i32(minute / 60)
 }
 
-fn weather_in(sheet: Sheet) -> Weather {
-  claim if succeeds { bounds_wind_in(result, sheet.cell(Int(Column.wind))) }
-  claim if succeeds { bounds_waves_in(result, sheet.cell(Int(Column.wave))) }
+fn weather_in(sheet: Sheet) -> RowWeather {
+  claim if succeeds {
+    bounds_wind_in(result.rounded(), sheet.cell(Int(Column.wind)))
+  }
+
+  claim if succeeds {
+    bounds_waves_in(result.rounded(), sheet.cell(Int(Column.wave)))
+  }
 
   wave = if sheet.is_missing(Int(Column.wave)) {
     unknown
@@ -134,9 +139,9 @@ fn weather_in(sheet: Sheet) -> Weather {
     wave_level(sheet.millionths(Int(Column.wave), 0, 40))
   }
 
-  if sheet.is_missing(Int(Column.wind)) { return Weather { wind: unknown, wave, from: 0 } }
-  Weather {
-    wind: wind_level(sheet.millionths(Int(Column.wind), 0, 300)),
+  if sheet.is_missing(Int(Column.wind)) { return RowWeather { ..blank_row, wave } }
+  RowWeather {
+    tenths: wind_tenths(sheet.millionths(Int(Column.wind), 0, 300)),
     wave,
     from: nearest_compass_point(sheet.millionths(Int(Column.from), 0, 360)),
   }

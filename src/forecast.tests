@@ -7,7 +7,9 @@ fn read_row(row: Str) -> Sample? {
   reader.read(row)
 }
 
-fn weather_of(cells: Str) -> Weather? { read_row("1970-01-01T03:00Z,0,0,{cells}")?.weather }
+fn weather_of(cells: Str) -> Weather? {
+  read_row("1970-01-01T03:00Z,0,0,{cells}")?.weather.rounded()
+}
 
 fn coverage_of(hours: [i32], latitudes: [i32], longitudes: [i32]) -> Coverage {
   var samples = List<Sample>()
@@ -15,7 +17,7 @@ fn coverage_of(hours: [i32], latitudes: [i32], longitudes: [i32]) -> Coverage {
     for latitude in latitudes {
       for east in longitudes {
         longitude = i32((Int(east) * degree).floor_mod(full_circle))
-        samples.push(Sample { hour, latitude, longitude, weather: weather.unknown_weather })
+        samples.push(Sample { hour, latitude, longitude, weather: blank_row })
       }
     }
   }
@@ -24,7 +26,7 @@ fn coverage_of(hours: [i32], latitudes: [i32], longitudes: [i32]) -> Coverage {
 }
 
 test "a row's wind and waves are rounded up" {
-  weather = Weather { wind: 18, wave: 21, from: 12 }
+  weather = RowWeather { tenths: 341, wave: 21, from: 12 }
   expect read_row("1970-01-02T03:00Z,1,2,34.1,268,4.01")
     == Sample { hour: 27, latitude: 3600, longitude: 7200, weather }
 }
@@ -98,7 +100,7 @@ test "any evenly spaced grid is found, wherever it starts and however far around
           hour: i32(hours.edge(time)),
           latitude: i32(latitudes.edge(row)),
           longitude: i32(longitudes.edge(column) % full_circle),
-          weather: weather.unknown_weather,
+          weather: blank_row,
         })
       }
     }
@@ -125,7 +127,7 @@ test "rows that make no cells, or no even grid, are refused" {
 test "columns are found by name, and each row has its own time" {
   var reader = SampleReader.new()
   _ = reader.read("wave_m,lon,gust_kt,wind_from,lat,wind_kt,time")
-  weather = Weather { wind: 18, wave: 21, from: 12 }
+  weather = RowWeather { tenths: 341, wave: 21, from: 12 }
   for hour in [i32(3), 3, 6, 3] {
     expect reader.read("4.01,2,50,268,1,34.1,1970-01-01T0{hour}:00Z")
       == Sample { hour, latitude: 3600, longitude: 7200, weather }

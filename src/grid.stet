@@ -1,13 +1,13 @@
 // Turns a forecast's points into cells. A cell's weather is the worst of its eight corners, so it
 // bounds whatever could be interpolated between them.
 import ./corners {
-  Point, bounds_forecast, has_waves, has_waves_at, is_height, is_bounded_by_step, is_at, is_on_grid,
-  point_of, wave_at, wind_at,
+  Point, bounds_corners, bounds_forecast, has_waves, has_waves_at, is_height, is_bounded_by_step,
+  is_at, is_on_grid, point_of, wave_at, wind_at,
 }
 import ./coverage { Axis, Cell, Coverage, Index, full_circle }
 import ./forecast { Forecast, Sample, is_on_line, is_on_meridian, is_rising }
 import ./layout
-import ./weather { Weather, unknown, unknown_weather }
+import ./weather { RowWeather, Weather, blank_row, unknown, unknown_tenths, unknown_weather }
 
 // `cells` is in the order of `layout.offset_of`.
 pub data Grid { coverage: Coverage, cells: List<Weather> }
@@ -71,14 +71,11 @@ pub fn Grid.of(forecast: Forecast, coverage: Coverage, max_gap: Int) -> Grid {
         bounds_forecast(map[place_on_map(coverage, cell)], forecast, coverage, cell, max_gap)
       }
     } by {
-      prove is_bounded_by_step(
-        map[place_on_map(coverage, cell)],
-        forecast,
-        coverage,
-        cell,
-        max_gap,
-        first + after,
-      )
+      spec weather = map[place_on_map(coverage, cell)]
+      spec samples = forecast.samples
+      square_bounds_corners(weather, layers[after - 1], samples, coverage, hours[after - 1], cell)
+      square_bounds_corners(weather, layers[after], samples, coverage, hours[after], cell)
+      prove is_bounded_by_step(weather, forecast, coverage, cell, max_gap, first + after)
     }
 
     prove every cell: Cell {
@@ -109,7 +106,7 @@ spec fn place_on_map(coverage: Coverage, cell: Cell) -> Int {
 }
 
 // The weather at each of a coverage's grid points at one time, by row and then column.
-type Layer = List<List<Weather>>
+type Layer = List<List<RowWeather>>
 
 spec fn has_every_point(layer: Layer, coverage: Coverage) -> Bool {
   layer.size == coverage.latitudes.cells + 1
@@ -123,7 +120,7 @@ spec fn is_given_at(weather: Weather, samples: [Sample], point: Point) -> Bool {
 spec fn is_layer_of(layer: Layer, samples: [Sample], coverage: Coverage, hour: Int) -> Bool {
   has_every_point(layer, coverage) and every row in 0..layer.size {
     every column in 0..layer[row].size {
-      is_given_at(layer[row][column], samples, point_of(coverage, hour, row, column))
+      is_given_at(layer[row][column].rounded(), samples, point_of(coverage, hour, row, column))
     }
   }
 }
@@ -142,7 +139,7 @@ fn point_layers(samples: [Sample], coverage: Coverage, hours: [Int]) -> List<Lay
   claim every at in 0..hours.size { is_layer_of(result[at], samples, coverage, hours[at]) }
 
   Coverage { latitudes, longitudes, .. } = coverage
-  empty = List.filled(latitudes.cells + 1, List.filled(longitudes.cells + 1, unknown_weather))
+  empty = List.filled(latitudes.cells + 1, List.filled(longitudes.cells + 1, blank_row))
   var layers = List.filled(hours.size, empty)
   for done, sample in samples {
     invariant every at in 0..hours.size {
@@ -226,14 +223,21 @@ inline fn add_sample(edit layer: Layer, sample: Sample, coverage: Coverage) {
 }
 
 // Where several rows give one point, the highest number counts, and a blank adds nothing.
-fn merged(a: Weather, b: Weather) -> Weather {
-  windier = if a.wind == unknown or (b.wind != unknown and b.wind > a.wind) { b } else { a }
+fn merged(a: RowWeather, b: RowWeather) -> RowWeather {
+  windier = if b.tenths == unknown_tenths {
+    a
+  } else if a.tenths == unknown_tenths {
+    b
+  } else {
+    a.worst(b)
+  }
+
   rougher = if a.wave == unknown or (b.wave != unknown and b.wave > a.wave) { b } else { a }
-  Weather { ..windier, wave: rougher.wave }
+  RowWeather { ..windier, wave: rougher.wave }
 }
 
 // Two rows for one point give it the same weather, whichever comes first.
-pub proof fn rows_merge_in_any_order(point: Weather, a: Weather, b: Weather) {
+pub proof fn rows_merge_in_any_order(point: RowWeather, a: RowWeather, b: RowWeather) {
   claim merged(merged(point, a), b) == merged(merged(point, b), a)
 }
 
@@ -242,10 +246,24 @@ spec fn bounds_square(weather: Weather, layer: Layer, row: Int, column: Int) -> 
     0 <= column < layer[row].size - 1,
     column < layer[row + 1].size - 1
 
-  weather.bounds(layer[row][column])
-    and weather.bounds(layer[row][column + 1])
-    and weather.bounds(layer[row + 1][column])
-    and weather.bounds(layer[row + 1][column + 1])
+  weather.bounds(layer[row][column].rounded())
+    and weather.bounds(layer[row][column + 1].rounded())
+    and weather.bounds(layer[row + 1][column].rounded())
+    and weather.bounds(layer[row + 1][column + 1].rounded())
+}
+
+proof fn square_bounds_corners(
+  weather: Weather,
+  layer: Layer,
+  samples: [Sample],
+  coverage: Coverage,
+  hour: Int,
+  cell: Cell,
+) {
+  require is_layer_of(layer, samples, coverage, hour), coverage.extent().has(cell)
+  claim if bounds_square(weather, layer, cell.row, cell.column) {
+    bounds_corners(weather, samples, hour, coverage, cell.row, cell.column)
+  }
 }
 
 spec fn has_corner_waves(weather: Weather, layer: Layer, row: Int, column: Int) -> Bool {
@@ -315,11 +333,14 @@ fn row_between(before: Layer, after: Layer, row: Size, coverage: Coverage) -> Li
     coverage.longitudes.cells + 1,
     column => worst_on_edge(before, after, row, column),
   )
-  List.filled_by(coverage.longitudes.cells, column => edges[column].worst(edges[column + 1]))
+  List.filled_by(
+    coverage.longitudes.cells,
+    column => edges[column].worst(edges[column + 1]).rounded(),
+  )
 }
 
 // Returns the worst of a point and the one north of it, at both times.
-fn worst_on_edge(before: Layer, after: Layer, row: Size, column: Size) -> Weather {
+fn worst_on_edge(before: Layer, after: Layer, row: Size, column: Size) -> RowWeather {
   before[row][column]
     .worst(before[row + 1][column])
     .worst(after[row][column].worst(after[row + 1][column]))

@@ -5,13 +5,18 @@ import ./weather { land }
 const calm = Weather { wind: 1, wave: 1, from: 0 }
 const gale = Weather { wind: 20, wave: 30, from: 12 }
 
+fn row_of(weather: Weather) -> RowWeather {
+  tenths = if weather.wind == unknown { unknown_tenths } else { 20 * u16(weather.wind) }
+  RowWeather { tenths, wave: weather.wave, from: weather.from }
+}
+
 // Latitudes 0°, 1° and 2°, and longitudes every 90°. It's calm except at one point.
 fn samples_with(hours: [i32], odd_point: (i32, Int, Int), odd: Weather) -> List<Sample> {
   var samples = List<Sample>()
   for hour in hours {
     for north in 0..3 {
       for east in 0..360 by 90 {
-        weather = if (hour, north, east) == odd_point { odd } else { calm }
+        weather = row_of(if (hour, north, east) == odd_point { odd } else { calm })
         latitude = i32(north * degree)
         samples.push(Sample { hour, latitude, longitude: i32(east * degree), weather })
       }
@@ -38,7 +43,7 @@ test "a point raises the eight cells around it, even across the seam of a global
 
 test "a missing point makes the cells around it unknown" {
   var samples = samples_with([0, 3], (0, 0, 90), gale)
-  samples.retain(sample => sample.weather != gale)
+  samples.retain(sample => sample.weather != row_of(gale))
   expect whole_grid(samples).offsets_of(unknown_weather) == [0, 1]
 }
 
@@ -68,7 +73,8 @@ test "of two rows for one point, the higher number counts, and a blank doesn't" 
   wind_only = Weather { ..gale, wave: unknown }
   wave_only = Weather { ..unknown_weather, wave: gale.wave }
   (a, b) = each((wind_only, wave_only), (gale, calm), (gale, unknown_weather))
-  expect merged(a, b) == gale and merged(b, a) == gale
+  expect merged(row_of(a), row_of(b)) == row_of(gale)
+  expect merged(row_of(b), row_of(a)) == row_of(gale)
 }
 
 // The highest level among some rows, or unknown if they're all blank or there are none.
@@ -84,7 +90,7 @@ test "a cell is exactly the worst of its corners, among repeated, blank and miss
     for _ in 0..if rng.below(40) == 0 { 0 } else { 1 + rng.below(2) } {
       wind = [unknown].get(rng.below(30)) else u8(rng.below(100))
       wave = [unknown, land, land].get(rng.below(30)) else u8(rng.below(100))
-      samples.push(Sample { ..sample, weather: Weather { wind, wave, from: 0 } })
+      samples.push(Sample { ..sample, weather: row_of(Weather { wind, wave, from: 0 }) })
     }
   }
 
@@ -113,7 +119,7 @@ test "a cell is exactly the worst of its corners, among repeated, blank and miss
             and row.latitude == latitude
             and row.longitude == longitude
         )
-        wind = max(wind, highest(rows.map(row => row.weather.wind)))
+        wind = max(wind, highest(rows.map(row => row.weather.rounded().wind)))
         wave = max(wave, highest(rows.map(row => row.weather.wave)))
       }
 

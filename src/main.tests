@@ -1072,6 +1072,7 @@ fn with_rising_gale(scene: fn()) {
 const pack_gale = changed(pack, "--fastest 26 --corridor 200 --max-bytes 340")
 
 test "pack saves or prints a message as text, and gives the text's size" with scenarios {
+  text = "sIE9BgKAyhGQHAKA64MBkBwH5NkEBAGBIQtDjPOu2E7OLZooEeqnZM6PGQ/YfFnr\nBX7gkI9gTJd6rd4=\n"
   boxes = """
     Covers 2027-01-07T00:00Z to 2027-01-07T12:00Z, 40.00N to 42.00N, 60.00W east to 53.00W.
     start              end                 south   north     west     east  from  max wind  max waves
@@ -1088,8 +1089,9 @@ test "pack saves or prints a message as text, and gives the text's size" with sc
     2027-01-07T06:00Z  2027-01-07T12:00Z  41.00N  42.00N   59.00W   58.00W   NNW     40 kt      5.2 m
     2027-01-07T06:00Z  2027-01-07T12:00Z  41.00N  42.00N   58.00W   57.00W   NNW     40 kt      6.0 m
     2027-01-07T00:00Z  2027-01-07T06:00Z  40.00N  41.00N   57.00W   56.00W    NW     34 kt      5.4 m
-    2027-01-07T00:00Z  2027-01-07T06:00Z  40.00N  41.00N   56.00W   55.00W    NW     36 kt      5.4 m
-    2027-01-07T00:00Z  2027-01-07T06:00Z  41.00N  42.00N   57.00W   55.00W    NW     38 kt      5.6 m
+    2027-01-07T00:00Z  2027-01-07T06:00Z  40.00N  41.00N   56.00W   55.00W     N     36 kt      5.4 m
+    2027-01-07T00:00Z  2027-01-07T06:00Z  41.00N  42.00N   57.00W   56.00W    NW     38 kt      5.6 m
+    2027-01-07T00:00Z  2027-01-07T06:00Z  41.00N  42.00N   56.00W   55.00W     N     38 kt      5.6 m
     2027-01-07T06:00Z  2027-01-07T12:00Z  40.00N  41.00N   57.00W   56.00W   NNE     44 kt      6.0 m
     2027-01-07T06:00Z  2027-01-07T12:00Z  40.00N  41.00N   56.00W   55.00W   NNE     44 kt      7.0 m
     2027-01-07T06:00Z  2027-01-07T12:00Z  41.00N  42.00N   57.00W   56.00W   NNE     48 kt      6.4 m
@@ -1098,20 +1100,20 @@ test "pack saves or prints a message as text, and gives the text's size" with sc
     2027-01-07T00:00Z  2027-01-07T06:00Z  40.00N  41.00N   54.00W   53.00W   ENE     42 kt      6.6 m
     2027-01-07T06:00Z  2027-01-07T12:00Z  40.00N  41.00N   55.00W   53.00W   ENE     50 kt      7.4 m
     2027-01-07T00:00Z  2027-01-07T06:00Z  41.00N  42.00N   55.00W   54.00W   NNE     44 kt      5.8 m
-    2027-01-07T00:00Z  2027-01-07T06:00Z  41.00N  42.00N   54.00W   53.00W   NNE     44 kt      6.8 m
+    2027-01-07T00:00Z  2027-01-07T06:00Z  41.00N  42.00N   54.00W   53.00W   ENE     44 kt      6.8 m
     2027-01-07T06:00Z  2027-01-07T12:00Z  41.00N  42.00N   55.00W   53.00W   ENE     54 kt      7.6 m
 
     """
   with_rising_gale(() => {
-    summary = run_command(pack_gale).stderr.replace("into 58 bytes", "into 82 bytes")
+    summary = run_command(pack_gale).stderr.replace("into 59 bytes", "into 82 bytes")
     expect run_command("{pack_gale} --text") == CommandResult { stderr: summary }
-    expect read_file_bytes("message") == text_message.bytes
+    expect read_file_bytes("message") == text.bytes
     expect run_command("boxes message") == CommandResult { stdout: boxes }
 
     // On the simulated disk this is an ordinary file, so test/streams.py tries the real one.
     expect run_command(changed(pack_gale, "--text --out /dev/stdout"))
       == CommandResult { stderr: summary }
-    expect read_file_bytes("/dev/stdout") == text_message.bytes
+    expect read_file_bytes("/dev/stdout") == text.bytes
   })
 }
 

@@ -46,7 +46,8 @@ fn grow(edit rng: random.Rng, edit tree: List<Node>, at: Size, depth: Int) -> Li
   var boxes = grow(edit rng, edit tree, first_part, depth - 1)
   boxes.append(grow(edit rng, edit tree, first_part + 1, depth - 1))
   tree[at].split = Split { cut, first_part }
-  tree[at].weather = tree[first_part].weather.worst(tree[first_part + 1].weather)
+  (a, b) = (tree[first_part].weather, tree[first_part + 1].weather)
+  tree[at].weather = Weather { wind: max(a.wind, b.wind), wave: max(a.wave, b.wave), from: 0 }
   boxes
 }
 

@@ -63,17 +63,6 @@ const compass_names: [Str; 16] = [
 // Whether these are upper bounds for the other's wind and waves.
 pub fn Weather.bounds(self, other: Weather) -> Bool { @wind >= other.wind and @wave >= other.wave }
 
-// Returns the higher wind, with its direction, and the higher waves.
-pub fn Weather.worst(self, other: Weather) -> Weather {
-  claim result.bounds(self) and result.bounds(other)
-
-  Weather {
-    wind: max(@wind, other.wind),
-    wave: max(@wave, other.wave),
-    from: if other.wind > @wind { other.from } else { @from },
-  }
-}
-
 // A bound that's been raised never shows less wind or lower waves, and never makes an unknown
 // known.
 pub proof fn a_bound_never_understates(bound: Weather, actual: Weather) {
@@ -86,4 +75,40 @@ pub proof fn a_bound_never_understates(bound: Weather, actual: Weather) {
   claim if wave_decimeters(bound.wave) is some(shown) {
     actual.wave == land or (wave_decimeters(actual.wave) is some(tenths) and shown >= tenths)
   }
+}
+
+// A wind speed in tenths of a knot. As with levels, unknown is the highest.
+pub type Tenths = u16 where it <= 3000 or it == unknown_tenths
+pub const unknown_tenths: u16 = 65_535
+
+pub fn wind_tenths(speed: MicroKnots) -> Tenths {
+  claim speed <= result * 100_000 < speed + 100_000
+
+  // Rounding to tenths on the way doesn't change a speed's level.
+  claim level_of_tenths(result) == wind_level(speed)
+
+  u16(speed.ceil_div(100_000))
+}
+
+fn level_of_tenths(tenths: Tenths) -> Level {
+  if tenths == unknown_tenths { unknown } else { wind_level(Int(tenths) * 100_000) }
+}
+
+// The weather of a forecast's rows, until they've been combined into a cell. Levels are too coarse
+// to tell which row has the strongest wind.
+pub data RowWeather { tenths: Tenths, wave: Level, from: CompassPoint }
+
+pub const blank_row = RowWeather { tenths: unknown_tenths, wave: unknown, from: 0 }
+
+pub fn RowWeather.rounded(self) -> Weather {
+  Weather { wind: level_of_tenths(@tenths), wave: @wave, from: @from }
+}
+
+// Returns the stronger wind, with its direction, and the higher waves. Of equal winds, it takes the
+// first clockwise from north.
+pub fn RowWeather.worst(self, other: RowWeather) -> RowWeather {
+  claim result.rounded().bounds(@rounded()) and result.rounded().bounds(other.rounded())
+
+  windier = if (other.tenths, @from) > (@tenths, other.from) { other } else { self }
+  RowWeather { ..windier, wave: max(@wave, other.wave) }
 }

@@ -30,9 +30,9 @@ shutil.copytree(PROJECT / "demo", "demo")
 with open("forecast.csv", "w") as forecast:
     subprocess.run([sys.executable, "demo/make_forecast.py"], stdout=forecast, check=True)
 
-# These are the bytes from before there were limits.
+# These bytes only change if the rules for packing without limits do.
 pack("--out plain")
-assert hashlib.sha256(pathlib.Path("plain").read_bytes()).hexdigest().startswith("e57b6f419b96c713")
+assert hashlib.sha256(pathlib.Path("plain").read_bytes()).hexdigest().startswith("2fa6bdf8e45d24c6")
 
 # In that message, a little over 42% of the cells within these limits are false alarms.
 summary = pack("--wind-limit 34 --wave-limit 5 --out aimed")
@@ -46,12 +46,14 @@ table = run(*f"compare both demo/route.csv demo/south.csv {limits} {speeds}".spl
 assert [line.split()[0] for line in table.splitlines()[2:]] == ["over", "over", "unknown", "clear"], table
 
 # The text is what README.md shows, and it's read just as if another tool had converted it.
-assert pack("--text --out mail.txt").startswith("Packed 107 boxes into 338 bytes.")
+assert pack("--text --out mail.txt").startswith("Packed 106 boxes into 338 bytes.")
 text = pathlib.Path("mail.txt").read_text()
 assert textwrap.indent(text, "    ") in (PROJECT / "README.md").read_text()
 pathlib.Path("converted").write_bytes(base64.b64decode(text))
 track = "demo/route.csv --depart 2027-01-07T06:00Z --speed 12.5".split()
 assert run("show", "mail.txt", *track).stdout == run("show", "converted", *track).stdout
 
-pack("--text --out longer.txt", max_bytes=460)
-assert base64.b64decode(pathlib.Path("longer.txt").read_text()) == pathlib.Path("plain").read_bytes()
+# The text that the plain message needs has room for 342 bytes.
+pack("--text --out longer.txt", max_bytes=464)
+pack("--out longer", max_bytes=342)
+assert base64.b64decode(pathlib.Path("longer.txt").read_text()) == pathlib.Path("longer").read_bytes()
