@@ -92,6 +92,21 @@ test "pack says which file has a mistake" with scenarios {
   })
 }
 
+test "an even grid of 0.28125° is refused, and the error says what its steps lack" with scenarios {
+  angles = ["0", "0.28125", "0.5625"]
+  var text = "time,lat,lon,wind_kt,wind_from,wave_m\n"
+  for at in 0..18 {
+    text.add("2027-01-07T0{6 * (at / 9)}:00Z,{angles[at / 3 % 3]},{angles[at % 3]},20,270,2\n")
+  }
+
+  problem = "the forecast's rows don't lie on one evenly spaced grid, "
+    + "whose steps must be whole seconds of arc"
+  with_tool(() => {
+    write_file("forecast.csv", text)
+    expect run_command(pack) == refusal(1, problem) and read_file_bytes("message") is none
+  })
+}
+
 // One time of a forecast that has a single cell.
 fn one_time(hour: Str, weather: Str) -> Text {
   rows = ["0,0", "0,1", "1,0", "1,1"].map(place => "2027-01-07T{hour}:00Z,{place},{weather}\n")
