@@ -119,6 +119,35 @@ test "any evenly spaced grid is found, wherever it starts and however far around
   }
 }
 
+// Reads a grid of 30 by 30 points, whose step is in millionths of a degree.
+fn read_grid(step: Int) -> Coverage {
+  var reader = SampleReader.new(), samples = List<Sample>()
+  _ = reader.read("time,lat,lon,wind_kt,wind_from,wave_m")
+  for at in 0..2 * 30 * 30 {
+    place = "{at / 30 % 30 * step}e-6,{at % 30 * step}e-6"
+    sample = reader.read("1970-01-01T0{at / 900}:00Z,{place},20,270,2") else panic("it's a row")
+    samples.push(sample)
+  }
+
+  Forecast.of(samples).coverage
+}
+
+test "an even grid is read if its step is whole seconds of arc, and is told so if not" {
+  step = each(1..=128) * 1_000_000 / each(64, 80)
+  if step * degree % 1_000_000 == 0 {
+    axis = Axis { start: 0, step: step * degree / 1_000_000, cells: 29 }
+    coverage = read_grid(step)
+    expect coverage.latitudes == axis and coverage.longitudes == axis
+  } else {
+    _ = read_grid(step) catch e {
+      expect e.problem.contains("whole seconds of arc")
+      return
+    }
+
+    panic("it should have been refused")
+  }
+}
+
 test "rows that make no cells, or no even grid, are refused" {
   expect coverage_of([0], [0, 900], [0, 1]) fails BadInput { .. }
   expect coverage_of([0, 3], [0, 900, 1801], [0, 1]) fails BadInput { .. }
