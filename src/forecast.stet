@@ -167,7 +167,9 @@ pub fn Forecast.of(take samples: List<Sample>) -> Forecast {
   }
 
   if layout.map_size(coverage) > most_points_per_sample * samples.size / coverage.hours.cells {
-    fail BadInput { problem: "the forecast's rows don't lie on one evenly spaced grid" }
+    problem = "the forecast's rows don't lie on one evenly spaced grid, "
+      + "whose steps must be whole seconds of arc"
+    fail BadInput { problem }
   }
 
   Forecast { samples, hours, coverage }
