@@ -1,8 +1,9 @@
 # Notes
 
 ## Open questions about the spec
-- Does `--max-bytes` limit the text that `--text` saves, or the message before it's converted? The
-  text is what's sent and paid for, so rule 2 is kept for it. It then holds about a quarter less.
+- Should rule 18 go by the second for a track that's sailed at `--speed`? Its waypoints' times are
+  rounded to the nearest minute, as its printed arrival is. So one that's due up to 30 seconds after
+  the message ends counts as reached at the end, and is covered, in `show` and `compare` alike.
 
 ## Rules that must always hold
 1. The wind and waves that the ship is shown are never lower than the forecast, anywhere in a box.
@@ -65,7 +66,7 @@
   that a hole makes unknown counts as all of its own danger plus that of 80 knots or 14 m. So hidden
   storms are uncovered before hidden fair weather, but a hole can't take all the bytes.
 - A box's direction is where the wind blows from. It's one of 16 compass points, and fits the box's
-  reachable cells if it has any.
+  reachable cells if it has any. A wind of 0 kt is shown with no direction.
 - Forecast times are on the hour, from 1970 on, and may be unevenly spaced. Between two that are
   more than `--max-gap` hours apart (6 by default), the weather is unknown.
 - A step that may hide a missing time is still bridged. The warning about it changes neither the
@@ -106,5 +107,3 @@
   that instant can be clear.
 - `pack` won't save over one of its inputs, and leaves an earlier message alone if it fails.
 - With `--text`, the sizes in the summary and in "--max-bytes is too small" are those of the text.
-- Text whose last character before the `=` has spare bits that aren't zero is refused, though some
-  Base64 tools would convert it. No encoder writes that, so it was damaged on the way.
