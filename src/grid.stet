@@ -75,6 +75,8 @@ pub fn Grid.of(forecast: Forecast, coverage: Coverage, max_gap: Int) -> Grid {
       spec samples = forecast.samples
       square_bounds_corners(weather, layers[after - 1], samples, coverage, hours[after - 1], cell)
       square_bounds_corners(weather, layers[after], samples, coverage, hours[after], cell)
+
+      // This is the step of the forecast that the cell is in.
       prove is_bounded_by_step(weather, forecast, coverage, cell, max_gap, first + after)
     }
 
