@@ -1,10 +1,5 @@
 # Notes
 
-## Open questions about the spec
-- Should rule 18 go by the second for a track that's sailed at `--speed`? Its waypoints' times are
-  rounded to the nearest minute, as its printed arrival is. So one that's due up to 30 seconds after
-  the message ends counts as reached at the end, and is covered, in `show` and `compare` alike.
-
 ## Rules that must always hold
 1. The wind and waves that the ship is shown are never lower than the forecast, anywhere in a box.
 2. A message is never larger than its byte limit. As text, its padding and line feeds count too.
@@ -102,6 +97,8 @@
   own times. A `time` column that's blank is such a mistake.
 - `compare` follows a track as `show` does, to the nearest second of arc. So a ship that reaches a
   cell's edge just on the minute may meet that cell's weather in the minute before too.
+- At `--speed`, waypoints' times are rounded to the nearest minute. So one that's due up to 30
+  seconds after the message ends is covered, in `show` and `compare` alike.
 - A leg that's too short to take a minute is sailed in an instant, and all of its weather counts.
 - The minute that starts as a message's period ends counts as unknown, but a ship that arrives at
   that instant can be clear.
