@@ -4,6 +4,9 @@ import random
 import server/scenarios {
   CommandResult, check_all_or_nothing, read_file_bytes, run_command, write_file,
 }
+import ./commands/forecasts {
+  degrees, forecast_header, forecast_line, forecast_text, one_cell_forecast,
+}
 import ./coverage { Cell, degree }
 import ./decoder { decode }
 import ./route { Route }
@@ -11,26 +14,16 @@ import ./weather { wave_decimeters }
 
 // Half a day on the equator, from 0°E to 4°E. It's a breeze, but for a gale at 3°E from 06:00, and
 // the waves at 4°E are missing.
-fn forecast_text() -> Text {
-  var text = "time,lat,lon,wind_kt,wind_from,wave_m\n"
-  for hour in ["00", "06", "12"] {
-    for point in 0..10 {
-      east = point % 5
-      weather = if east == 3 and hour != "00" {
-        "40.5,270,6.1"
-      } else {
-        "9,45,{if east == 4 { "" } else { "0.9" }}"
-      }
-
-      text.add("2027-01-07T{hour}:00Z,{point / 5},{east},{weather}\n")
-    }
-  }
-
-  text
+fn equator_forecast() -> Text {
+  forecast_text([0, 6, 12], [0, 1], degrees(0, 4), (hour, _, east) => match east {
+    3 if hour >= 6 => "40.5,270,6.1"
+    4 => "9,45,"
+    else => "9,45,0.9"
+  })
 }
 
 fn with_tool(scene: fn()) {
-  forecast = forecast_text()
+  forecast = equator_forecast()
   files = [("forecast.csv", forecast.bytes), ("route.csv", "lat,lon\n0,0\n0,4\n".bytes)]
   scenarios.run(main, autostart: false, files: files, scene)
 }
@@ -83,7 +76,7 @@ test "pack saves nothing if the limit is too small, or the voyage is outside the
 
 test "pack says which file has a mistake" with scenarios {
   with_tool(() => {
-    write_file("more.csv", "time,lat,lon,wind_kt,wind_from,wave_m\n2027-01-07T00:00Z,0,0,-9,0,1\n")
+    write_file("more.csv", forecast_header + forecast_line(0, 0, 0, "-9,0,1"))
     expect run_command("{pack} more.csv")
       == refusal(1, "more.csv: line 2: wind_kt must be a number from 0 to 300")
     expect run_command("{pack} gone.csv") == refusal(2, "\"gone.csv\": no such file or folder")
@@ -94,11 +87,7 @@ test "pack says which file has a mistake" with scenarios {
 
 test "an even grid of 0.28125° is refused, and the error says what its steps lack" with scenarios {
   angles = ["0", "0.28125", "0.5625"]
-  var text = "time,lat,lon,wind_kt,wind_from,wave_m\n"
-  for at in 0..18 {
-    text.add("2027-01-07T0{6 * (at / 9)}:00Z,{angles[at / 3 % 3]},{angles[at % 3]},20,270,2\n")
-  }
-
+  text = forecast_text([0, 6], angles, angles, (_, _, _) => "20,270,2")
   problem = "the forecast's rows don't lie on one evenly spaced grid, "
     + "whose steps must be whole seconds of arc"
   with_tool(() => {
@@ -107,23 +96,17 @@ test "an even grid of 0.28125° is refused, and the error says what its steps la
   })
 }
 
-// One time of a forecast that has a single cell.
-fn one_time(hour: Str, weather: Str) -> Text {
-  rows = ["0,0", "0,1", "1,0", "1,1"].map(place => "2027-01-07T{hour}:00Z,{place},{weather}\n")
-  "time,lat,lon,wind_kt,wind_from,wave_m\n" + rows.join("")
-}
-
 // Packs a breeze at 00:00 and 06:00, and a file that's meant to have the weather at 03:00.
 fn pack_between_breezes(middle: Str) -> CommandResult {
-  write_file("00.csv", one_time("00", "10,270,1"))
+  write_file("00.csv", one_cell_forecast([0], "10,270,1"))
   write_file("03.csv", middle)
-  write_file("06.csv", one_time("06", "10,270,1"))
+  write_file("06.csv", one_cell_forecast([6], "10,270,1"))
   run_command("pack 00.csv 03.csv 06.csv {voyage} --max-bytes 100 --out message")
 }
 
 test "a forecast file that failed to download is refused" with scenarios {
   with_tool(() => {
-    for text in ["", "<html>404 Not Found</html>\n", "time,lat,lon,wind_kt,wind_from,wave_m\n"] {
+    for text in ["", "<html>404 Not Found</html>\n", forecast_header] {
       expect pack_between_breezes(text) == refusal(1, "03.csv: there are no rows of forecast")
     }
 
@@ -137,8 +120,8 @@ fn no_line_break(file: Str) -> CommandResult {
 
 test "a forecast that stops inside its last number is refused" with scenarios {
   with_tool(() => {
-    write_file("00.csv", one_time("00", "10,90,1"))
-    write_file("06.csv", one_time("06", "10,90,1").trim_end())  // It was to end with 12.5.
+    write_file("00.csv", one_cell_forecast([0], "10,90,1"))
+    write_file("06.csv", one_cell_forecast([6], "10,90,1").trim_end())  // It was to end with 12.5.
     expect run_command("pack 00.csv 06.csv {voyage} --max-bytes 340 --out message")
       == no_line_break("06.csv")
     expect read_file_bytes("message") is none
@@ -147,9 +130,14 @@ test "a forecast that stops inside its last number is refused" with scenarios {
 
 test "a forecast is refused just when it's cut within a line, whatever its lines end with"
     with scenarios {
-  lines = ["\u{feff}time,lat,lon,wind_kt,wind_from,wave_m", "2027-01-07T03:00Z,0,0,80,270,\"12.5\""]
-  more = ["2027-01-07T03:00Z,0,1,80,270,12.5", "", ""]
-  whole = (lines.join("\n") + "\n" + more.join("\n")).replace("\n", each("\n", "\r\n"))
+  lines = [
+    "\u{feff}{forecast_header}",
+    forecast_line(3, 0, 0, `80,270,"12.5"`),
+    forecast_line(3, 0, 1, "80,270,12.5"),
+    "\n",
+  ]
+
+  whole = lines.join("").replace("\n", each("\n", "\r\n"))
   part = whole.bytes[..each(1..=whole.size)]
   with_tool(() => {
     write_file("part.csv", part)
@@ -165,13 +153,13 @@ test "a forecast is refused just when it's cut within a line, whatever its lines
 test "a forecast may have had its byte-order mark and its CRs added twice" with scenarios {
   with_tool(() => {
     packed = run_command(pack)
-    write_file("forecast.csv", "\u{feff}\u{feff}" + forecast_text().replace("\n", "\r\r\n"))
+    write_file("forecast.csv", "\u{feff}\u{feff}" + equator_forecast().replace("\n", "\r\r\n"))
     expect run_command(pack) == packed
   })
 }
 
 test "wherever a storm's file is cut short, the ship isn't shown a breeze" with scenarios {
-  storm = one_time("03", "80,270,12")
+  storm = one_cell_forecast([3], "80,270,12")
   size = each(0..=storm.size)
   with_tool(() => {
     packed = pack_between_breezes(storm[..size])
@@ -247,13 +235,9 @@ test "show follows a track that has its own times" with scenarios {
 }
 
 test "show prints a storm whose corner the track cuts between two minutes" with scenarios {
-  var forecast = "time,lat,lon,wind_kt,wind_from,wave_m\n"
-  for hour in ["00", "06"] {
-    for point in 0..16 {
-      knots = if (point / 4, point % 4) == (2, 2) { 80 } else { 10 }
-      forecast.add("2027-01-07T{hour}:00Z,{point / 4},{point % 4},{knots},270,1\n")
-    }
-  }
+  forecast = forecast_text([0, 6], degrees(0, 3), degrees(0, 3), (_, north, east) => {
+    if (north, east) == (2, 2) { "80,270,1" } else { "10,270,1" }
+  })
 
   with_tool(() => {
     write_file("forecast.csv", forecast)
@@ -332,24 +316,13 @@ test "a message that was cut short shows no weather" with scenarios {
   })
 }
 
-// A forecast at whole degrees, from 0°N 0°E to this corner. `weather_at` takes a row and a column.
-fn steady_forecast(hours: [Int], north: Int, east: Int, weather_at: fn(Int, Int) -> Text) -> Text {
-  var text = "time,lat,lon,wind_kt,wind_from,wave_m\n"
-  for hour in hours {
-    for row in 0..=north {
-      for column in 0..=east {
-        text.add("2027-01-07T{hour.zero_pad(2)}:00Z,{row},{column},{weather_at(row, column)}\n")
-      }
-    }
-  }
-
-  text
-}
-
 test "a cell's wind is from the side of its strongest corner, and not its first" with scenarios {
-  gale = steady_forecast([0, 6], 1, 1, (_, _) => "40,270,4")
+  gale = forecast_text([0, 6], [0, 1], [0, 1], (hour, north, east) => {
+    if (hour, north, east) == (0, 0, 0) { "38.1,90,4" } else { "40,270,4" }
+  })
+
   with_tool(() => {
-    write_file("forecast.csv", gale.replace("T00:00Z,0,0,40,270", "T00:00Z,0,0,38.1,90"))
+    write_file("forecast.csv", gale)
     expect run_command(pack).exit_code == 0
     expect run_command("boxes message").stdout.ends_with("     W     40 kt      4.0 m\n")
   })
@@ -357,16 +330,20 @@ test "a cell's wind is from the side of its strongest corner, and not its first"
 
 test "of two overlapping files, the stronger wind gives the direction, whichever comes first"
     with scenarios {
-  weaker =
-    steady_forecast([0, 6], 1, 2, (_, east) => if east < 2 { "38.1,90,4" } else { "44.1,180,4" })
-  stronger = steady_forecast([0, 6], 1, 2, (_, east) => if east < 2 {
-    "40,270,4"
-  } else {
-    "46,315,4"
+  weaker = forecast_text([0, 6], [0, 1], [0, 1, 2], (_, _, east) => {
+    if east < 2 { "38.1,90,4" } else { "44.1,180,4" }
   })
-    .replace("T00:00Z,0,0,40,270", "T00:00Z,0,0,38.1,90")
-    .replace("T06:00Z,0,2,46,315", "T06:00Z,0,2,46,45")
-    .replace("T06:00Z,1,2,46,315", "T06:00Z,1,2,45.96,315")
+
+  stronger = forecast_text([0, 6], [0, 1], [0, 1, 2], (hour, north, east) => {
+    match (hour, north, east) {
+      (0, 0, 0) => "38.1,90,4"
+      (6, 0, 2) => "46,45,4"
+      (6, 1, 2) => "45.96,315,4"
+      (_, _, 2) => "46,315,4"
+      else => "40,270,4"
+    }
+  })
+
   files = each("a.csv b.csv", "b.csv a.csv")
   with_tool(() => {
     write_file("a.csv", weaker)
@@ -409,11 +386,10 @@ fn pack_shuffled(edit rng: random.Rng, edit rows: List<Row>, max_bytes: Int) -> 
   rng.shuffle(edit rows)
   var files = List<Text>()
   for part in rows.chunks(rows.size.ceil_div(1 + rng.below(3))) {
-    var text = "time,lat,lon,wind_kt,wind_from,wave_m\n"
+    var text: Text = forecast_header
     for row in part {
       knots = if row.hundredths is some(speed) { "{speed}e-2" } else { "" }
-      text.add("2027-01-07T0{row.hour}:00Z,{row.north},{row.east},")
-      text.add("{knots},{row.degrees},{row.waves}\n")
+      text.add(forecast_line(row.hour, row.north, row.east, "{knots},{row.degrees},{row.waves}"))
     }
 
     write_file("{files.size}.csv", text)
@@ -461,10 +437,11 @@ test "reordering a forecast's rows or files never changes the message" (seed: u3
 
 // Packs a route through a strait from 2°E to 3°E, which the forecast calls land.
 fn pack_through_strait(knots_on_land: Int, max_bytes: Int) -> CommandResult {
-  write_file("forecast.csv", steady_forecast([0, 6, 12, 18], 1, 5, (_, east) => {
+  forecast = forecast_text([0, 6, 12, 18], [0, 1], degrees(0, 5), (_, _, east) => {
     if east is 2 | 3 { "{knots_on_land},90,land" } else { "40,90,0.4" }
-  }))
+  })
 
+  write_file("forecast.csv", forecast)
   write_file("route.csv", "lat,lon\n0.5,0.1\n0.5,4.9\n")
   run_command(changed(pack, "--slowest 16 --fastest 16 --corridor 0 --max-bytes {max_bytes}"))
 }
@@ -511,12 +488,13 @@ test "the summary counts the wind in a strait" with scenarios {
 }
 
 test "the wind in a strait gets detail before a hurricane inland" with scenarios {
-  with_tool(() => {
-    write_file("forecast.csv", steady_forecast([0, 6, 12, 18], 7, 5, (north, east) => {
-      if north >= 3 { return "{60 + 10 * north + 8 * east},90,land" }
-      if east is 2 | 3 { "22,90,land" } else { "40,90,0.4" }
-    }))
+  forecast = forecast_text([0, 6, 12, 18], degrees(0, 7), degrees(0, 5), (_, north, east) => {
+    if north >= 3 { return "{60 + 10 * north + 8 * east},90,land" }
+    if east is 2 | 3 { "22,90,land" } else { "40,90,0.4" }
+  })
 
+  with_tool(() => {
+    write_file("forecast.csv", forecast)
     write_file("route.csv", "lat,lon\n0.5,0.1\n0.5,4.9\n")
     expect run_command(changed(pack, "--corridor 400 --max-bytes 36")).exit_code == 0
     write_file("track.csv", "time,lat,lon\n2027-01-07T09:00Z,0.5,2.5\n")
@@ -526,11 +504,12 @@ test "the wind in a strait gets detail before a hurricane inland" with scenarios
 }
 
 test "a coast inside the corridor doesn't cost a voyage its waves" with scenarios {
-  with_tool(() => {
-    write_file("forecast.csv", steady_forecast([0, 6], 3, 2, (north, _) => {
-      if north >= 2 { "20,270,land" } else { "20,270,1.5" }
-    }))
+  forecast = forecast_text([0, 6], degrees(0, 3), degrees(0, 2), (_, north, _) => {
+    if north >= 2 { "20,270,land" } else { "20,270,1.5" }
+  })
 
+  with_tool(() => {
+    write_file("forecast.csv", forecast)
     write_file("route.csv", "lat,lon\n0.5,0.1\n0.5,1.9\n")
     packed = run_command(changed(pack, "--slowest 18 --fastest 18 --corridor 120 --max-bytes 20"))
     expect packed.exit_code == 0
@@ -552,17 +531,21 @@ type Islands { south: Int, west: Int, width: Int, sea: Set<(Int, Int, Int)>, tex
 fn Islands.draw(edit rng: random.Rng) -> Islands {
   (south, west, width) =
     [(-2, 357, 1), (60, 177, 1), (-70, 20, 5), (86, 0, 60), (-90, 0, 60)][rng.below(5)]
-  var sea = Set<(Int, Int, Int)>(), text = "time,lat,lon,wind_kt,wind_from,wave_m\n"
-  for north in south..=south + 4 {
-    for east in west..=min(west + 6 * width, west + 359) by width {
+  (hours, latitudes) = ([0, 3, 6, 12], degrees(south, south + 4))
+  longitudes = List.filled_by(min(7, 360 / width), at => (west + at * width) % 360)
+  var sea = Set<(Int, Int, Int)>()
+  for north in latitudes {
+    for east in longitudes {
       is_sea = rng.below(6) == 0
-      for hour in [0, 3, 6, 12] {
-        if is_sea or rng.below(30) == 0 { sea.add((hour, north, east % 360)) }
-        waves = if sea.has((hour, north, east % 360)) { "0.{rng.below(9)}" } else { "land" }
-        text.add("2027-01-07T{hour.zero_pad(2)}:00Z,{north},{east % 360},40,90,{waves}\n")
+      for hour in hours {
+        if is_sea or rng.below(30) == 0 { sea.add((hour, north, east)) }
       }
     }
   }
+
+  text = forecast_text(hours, latitudes, longitudes, (hour, north, east) => {
+    if sea.has((hour, north, east)) { "40,90,0.{rng.below(9)}" } else { "40,90,land" }
+  })
 
   Islands { south, west, width, sea, text }
 }
@@ -620,7 +603,7 @@ test "along any route, at any time and limit, waves are only shown where some we
 
 // Packs a breeze that's given at these hours, for a voyage that takes 12.
 fn pack_at_hours(hours: [Int], options: Str) -> CommandResult {
-  write_file("forecast.csv", steady_forecast(hours, 1, 1, (_, _) => "10,90,1"))
+  write_file("forecast.csv", one_cell_forecast(hours, "10,90,1"))
   write_file("route.csv", "lat,lon\n0.5,0.1\n0.5,0.9")  // A route needs no last line break.
   run_command(changed(pack, "--slowest 4 --fastest 4 --max-bytes 340 {options}"))
 }
@@ -650,12 +633,18 @@ test "pack warns of each bridged step in the message's period, earliest first" w
 // A day of breeze, with three routes east. The south one has a gale until 12:00, and the north one
 // goes through a strait.
 fn with_three_routes(scene: fn()) {
-  breeze = steady_forecast([0, 6, 12, 18, 24], 3, 5, (north, east) => {
-    if north >= 2 and east is 3 | 4 { "20,270,land" } else { "20,270,2" }
-  }).replace("07T24", "08T00")
+  forecast = forecast_text(
+    [0, 6, 12, 18, 24],
+    degrees(0, 3),
+    degrees(0, 5),
+    (hour, north, east) => {
+      if (hour, north, east) == (6, 0, 2) { return "45,270,4.5" }
+      if north >= 2 and east is 3 | 4 { "20,270,land" } else { "20,270,2" }
+    },
+  )
 
   with_tool(() => {
-    write_file("forecast.csv", breeze.replace("06:00Z,0,2,20,270,2", "06:00Z,0,2,45,270,4.5"))
+    write_file("forecast.csv", forecast)
     for row, name in ["south", "middle", "north"] {
       write_file("{name}.csv", "lat,lon\n{row}.5,0.1\n{row}.5,4.9\n")
     }
@@ -1066,16 +1055,13 @@ fn with_rising_gale(scene: fn()) {
     [37, 44, 46, 54, 57, 66, 70, 69],
   ]
 
-  var text = "time,lat,lon,wind_kt,wind_from,wave_m\n"
-  for time, hour in ["00", "06", "12"] {
-    for point in 0..24 {
-      (row, column) = (point / 8, point % 8)
-      knots = southern_knots[time][column] + 3 * row
-      from = (200 + 42 * time + 25 * column) % 360
-      meters = F64(southern_decimeters[time][column] + 3 * row) / 10.0
-      text.add("2027-01-07T{hour}:00Z,{40 + row},{column - 60},{knots},{from},{meters}\n")
-    }
-  }
+  text = forecast_text([0, 6, 12], degrees(40, 42), degrees(-60, -53), (hour, north, east) => {
+    (time, row, column) = (hour / 6, north - 40, east + 60)
+    knots = southern_knots[time][column] + 3 * row
+    from = (200 + 42 * time + 25 * column) % 360
+    meters = F64(southern_decimeters[time][column] + 3 * row) / 10.0
+    "{knots},{from},{meters}"
+  })
 
   with_tool(() => {
     write_file("forecast.csv", text)
