@@ -1,12 +1,19 @@
 import ./message
 
-const sample = "sIE9BgKAyhGQHAKA64MBkBwH5NkEBAGBIQtDjPOu2E7OLZooEeqnZM60NOMEU+36gGNev3BVukkldA=="
+// A gale that rises over half a day, from 40°N 60°W to 42°N 53°W.
+pub const text_message = """
+  sIE9BgKAyhGQHAKA64MBkBwH5NkEBAGBIQtDjPOu2E7OLZooEeqnZM60NOMEU+36
+  gGNev3BVukkldA==
+
+  """
+
+const unwrapped = text_message.replace("\n", "")
 
 test "a space, a tab, a CR or an LF may be added anywhere, but no other byte" {
-  chart = decode_either(sample)
-  at = each(0..=sample.size)
+  chart = decode_either(unwrapped)
+  at = each(0..=unwrapped.size)
   for byte in 0..256 {
-    text = concat([sample[..at], [u8(byte)], sample[at..]])
+    text = concat([unwrapped[..at], [u8(byte)], unwrapped[at..]])
     if byte is 32 | 9 | 13 | 10 {
       expect decode_either(text) == chart
     } else {
@@ -17,15 +24,15 @@ test "a space, a tab, a CR or an LF may be added anywhere, but no other byte" {
 
 // That includes `-` for `+`, and the last character's spare bits, which the checksum can't see.
 test "text with any one character changed is refused" {
-  at = each(0..sample.size)
+  at = each(0..unwrapped.size)
   for byte in 0..256 {
-    text = concat([sample[..at], [u8(byte)], sample[at + 1..]])
-    if text != sample.bytes { expect decode_either(text) fails :bad_checksum }
+    text = concat([unwrapped[..at], [u8(byte)], unwrapped[at + 1..]])
+    if text != unwrapped.bytes { expect decode_either(text) fails :bad_checksum }
   }
 }
 
 test "text that's cut short is refused" {
-  expect decode_either(sample[..each(0..sample.size)]) fails :bad_checksum
+  expect decode_either(unwrapped[..each(0..unwrapped.size)]) fails :bad_checksum
 }
 
 test "padding has to be just right" {
@@ -41,9 +48,9 @@ test "a binary message that happens to be Base64 is still read as binary" {
 }
 
 test "text is still read if its indent happens to give it a binary message's checksum" {
-  text = "\t\t\t \t\t\t\t \t   \t\t\t \t\t\t\t \t\t \t \t \t\t\t  {sample}"
+  text = "\t\t\t \t\t\t\t \t   \t\t\t \t\t\t\t \t\t \t \t \t\t\t  {unwrapped}"
   expect decode(text) fails :malformed
-  expect decode_either(text) == decode_either(sample)
+  expect decode_either(text) == decode_either(unwrapped)
 }
 
 test "a malformed message is called that in either form" {

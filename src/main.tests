@@ -9,6 +9,7 @@ import ./commands/forecasts {
 }
 import ./coverage { Cell, degree }
 import ./decoder { decode }
+import ./mail { text_message }
 import ./route { Route }
 import ./weather { wave_decimeters }
 
@@ -898,12 +899,6 @@ test "--text takes no value, so it may be given twice" with scenarios {
     expect run_command("{pack} --text --text") == run_command("{pack} --text")
   })
 }
-
-const text_message = """
-  sIE9BgKAyhGQHAKA64MBkBwH5NkEBAGBIQtDjPOu2E7OLZooEeqnZM60NOMEU+36
-  gGNev3BVukkldA==
-
-  """
 
 const short_route = "lat,lon\n40.5,-59.7\n40.5,-56.6\n"
 
