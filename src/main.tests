@@ -4,6 +4,10 @@ import random
 import server/scenarios {
   CommandResult, check_all_or_nothing, read_file_bytes, run_command, write_file,
 }
+import ./commands/fixtures {
+  at_16_knots, changed, covers, damaged, gale_limits, has_own_times, pack, pack_routes, refusal,
+  short_route, voyage, with_message, with_stormy_detour, with_three_routes,
+}
 import ./commands/forecasts {
   degrees, forecast_header, forecast_line, forecast_text, one_cell_forecast,
 }
@@ -23,23 +27,11 @@ fn equator_forecast() -> Text {
   })
 }
 
-fn with_tool(scene: fn()) {
+// Runs a scene on a machine that has the program, that forecast and a route along the equator.
+pub fn with_tool(scene: fn()) {
   forecast = equator_forecast()
   files = [("forecast.csv", forecast.bytes), ("route.csv", "lat,lon\n0,0\n0,4\n".bytes)]
   scenarios.run(main, autostart: false, files: files, scene)
-}
-
-const voyage = "--route route.csv --depart 2027-01-07T00:00Z --slowest 10 --fastest 20"
-const pack = "pack forecast.csv {voyage} --max-bytes 100 --out message"
-
-// Returns a command line with more options, which replace any that it has of the same names.
-fn changed(command: Str, options: Str) -> Text {
-  kept = command.split_text(" --").filter(part => not options.words().has("--{part.cut(' ').0}"))
-  "{kept.join(" --")} {options}"
-}
-
-fn refusal(exit_code: u8, problem: Str) -> CommandResult {
-  CommandResult { exit_code, stderr: "seacast: {problem}\n" }
 }
 
 test "pack saves a message, and says what's in it" with scenarios {
@@ -191,15 +183,6 @@ test "whatever fails, a message is saved whole or not at all" with scenarios {
   with_tool(() => check_all_or_nothing(pack))
 }
 
-const covers = "Covers 2027-01-07T00:00Z to 2027-01-07T12:00Z, 0.00N to 1.00N, 0.00E east to 4.00E."
-
-fn with_message(scene: fn()) {
-  with_tool(() => {
-    expect run_command(pack).exit_code == 0
-    scene()
-  })
-}
-
 test "show prints the weather along a route at a given speed" with scenarios {
   expected = """
     {covers}
@@ -307,13 +290,11 @@ test "a message from the first program still means what it did" with scenarios {
 }
 
 test "a message that was cut short shows no weather" with scenarios {
-  problem = "message: the message is damaged or incomplete, or isn't in this version's format"
   with_message(() => {
     bytes = read_file_bytes("message") else panic("it was just packed")
     write_file("message", bytes[..bytes.size - 1])
-    expect run_command("boxes message") == refusal(1, problem)
-    expect run_command("show message route.csv --depart 2027-01-07T00:00Z --speed 18")
-      == refusal(1, problem)
+    expect run_command("boxes message") == damaged
+    expect run_command("show message route.csv --depart 2027-01-07T00:00Z --speed 18") == damaged
   })
 }
 
@@ -631,35 +612,6 @@ test "pack warns of each bridged step in the message's period, earliest first" w
   })
 }
 
-// A day of breeze, with three routes east. The south one has a gale until 12:00, and the north one
-// goes through a strait.
-fn with_three_routes(scene: fn()) {
-  forecast = forecast_text(
-    [0, 6, 12, 18, 24],
-    degrees(0, 3),
-    degrees(0, 5),
-    (hour, north, east) => {
-      if (hour, north, east) == (6, 0, 2) { return "45,270,4.5" }
-      if north >= 2 and east is 3 | 4 { "20,270,land" } else { "20,270,2" }
-    },
-  )
-
-  with_tool(() => {
-    write_file("forecast.csv", forecast)
-    for row, name in ["south", "middle", "north"] {
-      write_file("{name}.csv", "lat,lon\n{row}.5,0.1\n{row}.5,4.9\n")
-    }
-
-    scene()
-  })
-}
-
-fn pack_routes(options: Str) -> CommandResult {
-  speeds = "--depart 2027-01-07T00:00Z --slowest 12 --fastest 16"
-  usual = "pack forecast.csv {speeds} --corridor 0 --max-bytes 340 --out message"
-  run_command(changed(usual, options))
-}
-
 const both_routes = "--route south.csv --route north.csv"
 
 // Each route reaches ten cells, and three of the twenty are the strait.
@@ -702,8 +654,6 @@ test "pack names a route that's outside the forecast, and won't overwrite any ro
     expect pack_routes("").exit_code == 2
   })
 }
-
-const gale_limits = "--wind-limit 34 --wave-limit 4"
 
 test "with limits, pack says what share of the clear cells are false alarms" with scenarios {
   (options, percent) = each(("", 0), ("--max-bytes 20", 100), ("--max-bytes 20 --wind-limit 0", 0))
@@ -755,8 +705,6 @@ fn comparison(rows: Str) -> CommandResult {
     """
   CommandResult { stdout }
 }
-
-const at_16_knots = "--depart 2027-01-07T00:00Z --speed 16"
 
 test "compare prints each track at each speed, in the order given" with scenarios {
   expected = """
@@ -900,8 +848,6 @@ test "--text takes no value, so it may be given twice" with scenarios {
   })
 }
 
-const short_route = "lat,lon\n40.5,-59.7\n40.5,-56.6\n"
-
 // Returns what `show`, `compare` and `boxes` make of a message.
 fn read_on_board(message: [u8]) -> List<CommandResult> {
   write_file("message", message)
@@ -951,22 +897,8 @@ test "text that's been changed, quoted or left without padding shows no weather"
     text_message.replace("=", ""),
   )
 
-  problem = "message: the message is damaged or incomplete, or isn't in this version's format"
   with_tool(() => {
-    for printed in read_on_board(mailed) { expect printed == refusal(1, problem) }
-  })
-}
-
-// The detour is the route, but at times when its waves are over 5 m.
-fn with_stormy_detour(scene: fn()) {
-  with_tool(() => {
-    write_file("mail.txt", text_message)
-    write_file("route.csv", "lat,lon\n40.5,-58.8\n40.5,-57.6\n")
-    write_file(
-      "detour.csv",
-      "time,lat,lon\n2027-01-07T07:00Z,40.5,-58.8\n2027-01-07T11:00Z,40.5,-57.6\n",
-    )
-    scene()
+    for printed in read_on_board(mailed) { expect printed == damaged }
   })
 }
 
@@ -979,10 +911,6 @@ test "a track keeps its own times beside one that needs a departure and speeds" 
       "over      8.0 kt  2027-01-07T06:51Z     36 kt      5.8 m    0:51     0:00  2027-01-07T06:00Z  route.csv",
     ]
   })
-}
-
-fn has_own_times(file: Str) -> CommandResult {
-  refusal(1, "{file}: the track has its own times, so --depart and --speed would do nothing")
 }
 
 test "show refuses a departure and a speed for a track that has its own times" with scenarios {
