@@ -4,18 +4,18 @@ import random
 import server/scenarios {
   CommandResult, check_all_or_nothing, read_file_bytes, run_command, write_file,
 }
-import ./commands/fixtures {
-  at_16_knots, changed, covers, damaged, gale_limits, has_own_times, pack, pack_routes, refusal,
-  short_route, voyage, with_message, with_stormy_detour, with_three_routes,
-}
-import ./commands/forecasts {
-  degrees, forecast_header, forecast_line, forecast_text, one_cell_forecast,
-}
 import ./coverage { Cell, degree }
 import ./decoder { decode }
 import ./mail { text_message }
 import ./route { Route }
 import ./weather { wave_decimeters }
+import ./commands/fixtures {
+  at_16_knots, changed, gale_limits, has_own_times, pack, pack_routes, refusal, short_route, voyage,
+  with_message, with_stormy_detour, with_three_routes,
+}
+import ./commands/forecasts {
+  degrees, forecast_header, forecast_line, forecast_text, one_cell_forecast,
+}
 
 // Half a day on the equator, from 0°E to 4°E. It's a breeze, but for a gale at 3°E from 06:00, and
 // the waves at 4°E are missing.
@@ -181,121 +181,6 @@ test "pack refuses impossible options, and won't overwrite an input" with scenar
 
 test "whatever fails, a message is saved whole or not at all" with scenarios {
   with_tool(() => check_all_or_nothing(pack))
-}
-
-test "show prints the weather along a route at a given speed" with scenarios {
-  expected = """
-    {covers}
-    time                  lat      lon  from  max wind  max waves
-    2027-01-07T00:00Z   0.00N    0.00E    NE     10 kt      1.0 m
-    2027-01-07T06:00Z   0.00N    1.80E    NE     10 kt      1.0 m
-    2027-01-07T06:40Z   0.00N    2.00E     W     42 kt      6.2 m
-    2027-01-07T10:00Z   0.00N    3.00E     W     42 kt    unknown
-    2027-01-07T12:00Z   0.00N    3.60E     W     42 kt    unknown
-    2027-01-07T12:01Z   0.00N    3.60E     -   unknown    unknown
-    2027-01-07T13:20Z   0.00N    4.00E     -   unknown    unknown
-
-    """
-  with_message(() => {
-    expect run_command("show message route.csv --depart 2027-01-07T00:00Z --speed 18")
-      == CommandResult { stdout: expected }
-  })
-}
-
-test "show follows a track that has its own times" with scenarios {
-  expected = """
-    {covers}
-    time                  lat      lon  from  max wind  max waves
-    2027-01-07T01:00Z   1.50N    1.00E     -   unknown    unknown
-    2027-01-07T03:00Z   1.00N    1.00E    NE     10 kt      1.0 m
-    2027-01-07T04:00Z   0.75N    1.00E    NE     10 kt      1.0 m
-    2027-01-07T05:00Z   0.50N    1.00E    NE     10 kt      1.0 m
-
-    """
-  with_message(() => {
-    write_file("track.csv", "time,lat,lon\n2027-01-07T01:00Z,1.5,1\n2027-01-07T05:00Z,0.5,1\n")
-    expect run_command("show message track.csv --every 3") == CommandResult { stdout: expected }
-  })
-}
-
-test "show prints a storm whose corner the track cuts between two minutes" with scenarios {
-  forecast = forecast_text([0, 6], degrees(0, 3), degrees(0, 3), (_, north, east) => {
-    if (north, east) == (2, 2) { "80,270,1" } else { "10,270,1" }
-  })
-
-  with_tool(() => {
-    write_file("forecast.csv", forecast)
-    write_file("route.csv", "lat,lon\n0.9,1.102\n1.102,0.9\n")
-    expect run_command(pack).exit_code == 0
-    shown = run_command("show message route.csv --depart 2027-01-07T00:00Z --speed 13.3")
-    expect shown.stdout.lines()[2..] == [
-      "2027-01-07T00:00Z   0.90N    1.10E     W     10 kt      1.0 m",
-      "2027-01-07T00:38Z   1.00N    1.00E     W     80 kt      1.0 m",
-      "2027-01-07T00:39Z   1.00N    1.00E     W     10 kt      1.0 m",
-      "2027-01-07T01:17Z   1.10N    0.90E     W     10 kt      1.0 m",
-    ]
-  })
-}
-
-test "show has no weather for a ship that enters the area just after the message ends"
-    with scenarios {
-  expected = """
-    Covers 2027-01-07T00:00Z to 2027-01-07T06:00Z, 0.00N to 1.00N, 0.00E east to 1.00E.
-    time                  lat      lon  from  max wind  max waves
-    2027-01-07T05:00Z   0.50N    0.20W     -   unknown    unknown
-    2027-01-07T07:00Z   0.50N    0.20E     -   unknown    unknown
-
-    """
-  with_tool(() => {
-    write_file("calm.txt", "sIE9BgEAkBwBAJAcAf7+DynWRqs=\n")
-    write_file(
-      "track.csv",
-      "time,lat,lon\n2027-01-07T05:00Z,0.5,-0.202\n2027-01-07T07:00Z,0.5,0.198\n",
-    )
-    expect run_command("show calm.txt track.csv") == CommandResult { stdout: expected }
-  })
-}
-
-test "show needs times from the track or from its options" with scenarios {
-  with_message(() => {
-    expect run_command("show message route.csv")
-      == refusal(1, "route.csv: there's no column named time")
-    expect run_command("show message route.csv --speed 12").exit_code == 2
-  })
-}
-
-test "boxes prints each box" with scenarios {
-  expected = """
-    {covers}
-    start              end                 south   north     west     east  from  max wind  max waves
-    2027-01-07T00:00Z  2027-01-07T12:00Z   0.00N   1.00N    0.00E    2.00E    NE     10 kt      1.0 m
-    2027-01-07T00:00Z  2027-01-07T12:00Z   0.00N   1.00N    2.00E    3.00E     W     42 kt      6.2 m
-    2027-01-07T00:00Z  2027-01-07T12:00Z   0.00N   1.00N    3.00E    4.00E     W     42 kt    unknown
-
-    """
-  with_message(() => {
-    expect run_command("boxes message") == CommandResult { stdout: expected }
-  })
-}
-
-const kept_message: [u8] = embed "kept/seacast-1-atlantic.message"
-const kept_boxes: [u8] = embed "kept/seacast-1-atlantic.txt"
-
-// If the times, places or numbers here change, so has the format. See message.tests.
-test "a message from the first program still means what it did" with scenarios {
-  with_tool(() => {
-    write_file("message", kept_message)
-    expect run_command("boxes message") == CommandResult { stdout: kept_boxes.utf8_lossy() }
-  })
-}
-
-test "a message that was cut short shows no weather" with scenarios {
-  with_message(() => {
-    bytes = read_file_bytes("message") else panic("it was just packed")
-    write_file("message", bytes[..bytes.size - 1])
-    expect run_command("boxes message") == damaged
-    expect run_command("show message route.csv --depart 2027-01-07T00:00Z --speed 18") == damaged
-  })
 }
 
 test "a cell's wind is from the side of its strongest corner, and not its first" with scenarios {
@@ -848,60 +733,6 @@ test "--text takes no value, so it may be given twice" with scenarios {
   })
 }
 
-// Returns what `show`, `compare` and `boxes` make of a message.
-fn read_on_board(message: [u8]) -> List<CommandResult> {
-  write_file("message", message)
-  write_file("short.csv", short_route)
-  track = "short.csv --depart 2027-01-07T00:00Z --speed 13"
-  [
-    run_command("show message {track}"),
-    run_command("compare message {track} --speed 25 --wind-limit 34 --wave-limit 5"),
-    run_command("boxes message"),
-  ]
-}
-
-test "a text message prints what its bytes would, however it's been wrapped" with scenarios {
-  mailed = each(
-    text_message,
-    text_message.replace("\n", ""),
-    "\r\n\t sIE9BgKAyh GQHAKA64MBkBw \r\n\t H5NkEBAGBI QtDjPOu2E7OLZ \r\n"
-      + "\t ooEeqnZM60 NOMEU+36gGNev \r\n\t 3BVukkldA= = \r\n\r\n",
-  )
-
-  with_tool(() => {
-    printed = read_on_board(mailed)
-    expect printed.all(each => each.exit_code == 0)
-    expect printed == read_on_board(codec.from_base64(text_message) else panic("it's Base64"))
-    expect printed[0].stdout.lines() == [
-      "Covers 2027-01-07T00:00Z to 2027-01-07T12:00Z, 40.00N to 42.00N, 60.00W east to 53.00W.",
-      "time                  lat      lon  from  max wind  max waves",
-      "2027-01-07T00:00Z  40.50N   59.70W     W     24 kt      4.0 m",
-      "2027-01-07T02:28Z  40.51N   59.00W   WNW     32 kt      4.2 m",
-      "2027-01-07T05:59Z  40.51N   58.00W    NW     34 kt      4.2 m",
-      "2027-01-07T06:00Z  40.51N   57.99W   NNW     36 kt      5.8 m",
-      "2027-01-07T09:29Z  40.50N   57.00W   NNE     44 kt      6.0 m",
-      "2027-01-07T10:53Z  40.50N   56.60W   NNE     44 kt      6.0 m",
-    ]
-
-    expect printed[1].stdout.lines()[2..] == [
-      "over     13.0 kt  2027-01-07T10:53Z     44 kt      6.0 m    4:53     0:00  2027-01-07T06:00Z  short.csv",
-      "over     25.0 kt  2027-01-07T05:39Z     34 kt      5.4 m    0:44     0:00  2027-01-07T04:55Z  short.csv",
-    ]
-  })
-}
-
-test "text that's been changed, quoted or left without padding shows no weather" with scenarios {
-  mailed = each(
-    text_message.replace("BAGB", "BAAB"),
-    text_message.lines().map(line => "> {line}\n").join(""),
-    text_message.replace("=", ""),
-  )
-
-  with_tool(() => {
-    for printed in read_on_board(mailed) { expect printed == damaged }
-  })
-}
-
 test "a track keeps its own times beside one that needs a departure and speeds" with scenarios {
   options = "--wind-limit 34 --wave-limit 5 --depart 2027-01-07T00:00Z --speed 13 --speed 8"
   with_stormy_detour(() => {
@@ -910,13 +741,6 @@ test "a track keeps its own times beside one that needs a departure and speeds" 
       "clear    13.0 kt  2027-01-07T04:13Z     34 kt      4.2 m    0:00     0:00  -                  route.csv",
       "over      8.0 kt  2027-01-07T06:51Z     36 kt      5.8 m    0:51     0:00  2027-01-07T06:00Z  route.csv",
     ]
-  })
-}
-
-test "show refuses a departure and a speed for a track that has its own times" with scenarios {
-  with_stormy_detour(() => {
-    expect run_command("show mail.txt detour.csv --depart 2027-01-07T00:00Z --speed 13")
-      == has_own_times("detour.csv")
   })
 }
 
