@@ -1,0 +1,214 @@
+// `pack`: reading forecast files, and the wind's direction where their lines disagree.
+import random
+import server/scenarios { CommandResult, read_file_bytes, run_command, write_file }
+import /src/coverage { Cell }
+import /src/decoder { decode }
+import /src/main { equator_forecast, with_tool }
+import ./fixtures { changed, pack, refusal, voyage }
+import ./forecasts { degrees, forecast_header, forecast_line, forecast_text, one_cell_forecast }
+
+test "an even grid of 0.28125° is refused, and the error says what its steps lack" with scenarios {
+  angles = ["0", "0.28125", "0.5625"]
+  text = forecast_text([0, 6], angles, angles, (_, _, _) => "20,270,2")
+  problem = "the forecast's rows don't lie on one evenly spaced grid, "
+    + "whose steps must be whole seconds of arc"
+  with_tool(() => {
+    write_file("forecast.csv", text)
+    expect run_command(pack) == refusal(1, problem) and read_file_bytes("message") is none
+  })
+}
+
+// Packs a breeze at 00:00 and 06:00, and a file that's meant to have the weather at 03:00.
+fn pack_between_breezes(middle: Str) -> CommandResult {
+  write_file("00.csv", one_cell_forecast([0], "10,270,1"))
+  write_file("03.csv", middle)
+  write_file("06.csv", one_cell_forecast([6], "10,270,1"))
+  run_command("pack 00.csv 03.csv 06.csv {voyage} --max-bytes 100 --out message")
+}
+
+test "a forecast file that failed to download is refused" with scenarios {
+  with_tool(() => {
+    for text in ["", "<html>404 Not Found</html>\n", forecast_header] {
+      expect pack_between_breezes(text) == refusal(1, "03.csv: there are no rows of forecast")
+    }
+
+    expect read_file_bytes("message") is none
+  })
+}
+
+fn no_line_break(file: Str) -> CommandResult {
+  refusal(1, "{file}: the last line has no line break, so the file may be cut short")
+}
+
+test "a forecast that stops inside its last number is refused" with scenarios {
+  with_tool(() => {
+    write_file("00.csv", one_cell_forecast([0], "10,90,1"))
+    write_file("06.csv", one_cell_forecast([6], "10,90,1").trim_end())  // It was to end with 12.5.
+    expect run_command("pack 00.csv 06.csv {voyage} --max-bytes 340 --out message")
+      == no_line_break("06.csv")
+    expect read_file_bytes("message") is none
+  })
+}
+
+test "a forecast is refused just when it's cut within a line, whatever its lines end with"
+    with scenarios {
+  lines = [
+    "\u{feff}{forecast_header}",
+    forecast_line(3, 0, 0, `80,270,"12.5"`),
+    forecast_line(3, 0, 1, "80,270,12.5"),
+    "\n",
+  ]
+
+  whole = lines.join("").replace("\n", each("\n", "\r\n"))
+  part = whole.bytes[..each(1..=whole.size)]
+  with_tool(() => {
+    write_file("part.csv", part)
+    packed = run_command("{pack} part.csv")
+    if not part.ends_with("\n") {
+      expect packed == no_line_break("part.csv") and read_file_bytes("message") is none
+    } else if part.contains("2027") {
+      expect packed.exit_code == 0
+    }
+  })
+}
+
+test "a forecast may have had its byte-order mark and its CRs added twice" with scenarios {
+  with_tool(() => {
+    packed = run_command(pack)
+    write_file("forecast.csv", "\u{feff}\u{feff}" + equator_forecast().replace("\n", "\r\r\n"))
+    expect run_command(pack) == packed
+  })
+}
+
+test "wherever a storm's file is cut short, the ship isn't shown a breeze" with scenarios {
+  storm = one_cell_forecast([3], "80,270,12")
+  size = each(0..=storm.size)
+  with_tool(() => {
+    packed = pack_between_breezes(storm[..size])
+    if size == storm.size { expect packed.exit_code == 0 }
+    if packed.exit_code == 1 { return }
+    [_, _, box] = run_command("boxes message").stdout.lines() else panic("there's one box")
+    expect box.ends_with("80 kt     12.0 m")
+      or box.ends_with("80 kt    unknown")
+      or box.ends_with("unknown    unknown")
+  })
+}
+
+test "a cell's wind is from the side of its strongest corner, and not its first" with scenarios {
+  gale = forecast_text([0, 6], [0, 1], [0, 1], (hour, north, east) => {
+    if (hour, north, east) == (0, 0, 0) { "38.1,90,4" } else { "40,270,4" }
+  })
+
+  with_tool(() => {
+    write_file("forecast.csv", gale)
+    expect run_command(pack).exit_code == 0
+    expect run_command("boxes message").stdout.ends_with("     W     40 kt      4.0 m\n")
+  })
+}
+
+test "of two overlapping files, the stronger wind gives the direction, whichever comes first"
+    with scenarios {
+  weaker = forecast_text([0, 6], [0, 1], [0, 1, 2], (_, _, east) => {
+    if east < 2 { "38.1,90,4" } else { "44.1,180,4" }
+  })
+
+  stronger = forecast_text([0, 6], [0, 1], [0, 1, 2], (hour, north, east) => {
+    match (hour, north, east) {
+      (0, 0, 0) => "38.1,90,4"
+      (6, 0, 2) => "46,45,4"
+      (6, 1, 2) => "45.96,315,4"
+      (_, _, 2) => "46,315,4"
+      else => "40,270,4"
+    }
+  })
+
+  files = each("a.csv b.csv", "b.csv a.csv")
+  with_tool(() => {
+    write_file("a.csv", weaker)
+    write_file("b.csv", stronger)
+    write_file("route.csv", "lat,lon\n0.5,0.5\n0.5,1.5\n")
+    command = changed(pack, "--slowest 0 --fastest 12 --max-bytes 340")
+    expect run_command(command.replace("forecast.csv", files)).exit_code == 0
+    expect run_command("boxes message").stdout.lines()[2..] == [
+      "2027-01-07T00:00Z  2027-01-07T06:00Z   0.00N   1.00N    0.00E    1.00E     W     40 kt      4.0 m",
+      "2027-01-07T00:00Z  2027-01-07T06:00Z   0.00N   1.00N    1.00E    2.00E    NE     46 kt      4.0 m",
+    ]
+  })
+}
+
+// A forecast's row, with its wind in hundredths of a knot, or none for a blank.
+data Row { hour: Int, north: Int, east: Int, hundredths: Int?, degrees: Int, waves: Text }
+
+// Returns one to three rows for each point of 2 by 2 by 3 cells. Their winds are nearly equal.
+fn draw_rows(edit rng: random.Rng) -> List<Row> {
+  (least, spread) = ([1, 3790, 29_700][rng.below(3)], [1, 25, 301][rng.below(3)])
+  var rows = List<Row>()
+  for point in 0..36 {
+    for repeat in 0..1 + rng.below(3) {
+      rows.push(Row {
+        hour: 3 * (point / 12),
+        north: point / 4 % 3,
+        east: point % 4,
+        hundredths: if repeat > 0 and rng.below(4) == 0 { none } else { least + rng.below(spread) },
+        degrees: rng.below(361),
+        waves: ["", "land", "1", "2.5", "4"][rng.below(5)],
+      })
+    }
+  }
+
+  rows
+}
+
+// Shuffles the rows into one to three files, and returns their message.
+fn pack_shuffled(edit rng: random.Rng, edit rows: List<Row>, max_bytes: Int) -> List<u8> {
+  rng.shuffle(edit rows)
+  var files = List<Text>()
+  for part in rows.chunks(rows.size.ceil_div(1 + rng.below(3))) {
+    var text: Text = forecast_header
+    for row in part {
+      knots = if row.hundredths is some(speed) { "{speed}e-2" } else { "" }
+      text.add(forecast_line(row.hour, row.north, row.east, "{knots},{row.degrees},{row.waves}"))
+    }
+
+    write_file("{files.size}.csv", text)
+    files.push("{files.size}.csv")
+  }
+
+  write_file("route.csv", "lat,lon\n1,0\n1,3\n")
+  command = changed(pack, "--fastest 60 --corridor 200 --max-bytes {max_bytes}")
+  expect run_command(command.replace("forecast.csv", files.join(" "))).exit_code == 0
+  read_file_bytes("message") else panic("it was just packed")
+}
+
+test "with room for every cell, each has the direction of the strongest row at its corners" (
+  seed: u32,
+) with scenarios {
+  with_tool(() => {
+    var rng = random.new(seed), rows = draw_rows(edit rng)
+    chart = decode(pack_shuffled(edit rng, edit rows, 340))
+    for at in 0..12 {
+      cell = Cell { time: at / 6, row: at / 3 % 2, column: at % 3 }
+      corners = rows.filter(
+        row => row.hour / 3 - cell.time is 0 | 1
+          and row.north - cell.row is 0 | 1
+          and row.east - cell.column is 0 | 1
+      )
+
+      // These sort by tenths of a knot, highest first, and then clockwise from north.
+      winds = corners.filter_map(row => {
+        (-(try row.hundredths).ceil_div(10), (4 * row.degrees + 45) / 90 % 16)
+      })
+
+      expect winds.sorted()[0].1 == chart.weather_in(cell).from
+    }
+  })
+}
+
+test "reordering a forecast's rows or files never changes the message" (seed: u32) with scenarios {
+  with_tool(() => {
+    var rng = random.new(seed), rows = draw_rows(edit rng)
+    max_bytes = 22 + rng.below(30)
+    first = pack_shuffled(edit rng, edit rows, max_bytes)
+    expect pack_shuffled(edit rng, edit rows, max_bytes) == first
+  })
+}
