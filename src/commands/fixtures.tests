@@ -64,6 +64,8 @@ pub fn with_three_routes(scene: fn()) {
   })
 }
 
+pub const both_routes = "--route south.csv --route north.csv"
+
 pub fn pack_routes(options: Str) -> CommandResult {
   speeds = "--depart 2027-01-07T00:00Z --slowest 12 --fastest 16"
   usual = "pack forecast.csv {speeds} --corridor 0 --max-bytes 340 --out message"
