@@ -4,7 +4,8 @@ import server/scenarios { CommandResult, run_command, write_file }
 import /src/mail { text_message }
 import /src/main { with_tool }
 import ./fixtures {
-  at_16_knots, gale_limits, has_own_times, pack_routes, with_stormy_detour, with_three_routes,
+  at_16_knots, gale_limits, has_own_times, pack_routes, refusal, with_ending_message,
+  with_stormy_detour, with_three_routes,
 }
 
 fn with_two_routes_packed(scene: fn()) {
@@ -55,6 +56,25 @@ test "compare counts a gale's corner, and hours before the message, but not a ga
     write_file("early.csv", "time,lat,lon\n2027-01-06T22:30Z,0.5,0.2\n2027-01-07T05:00Z,0.5,1.6\n")
     arguments = "corner.csv late.csv early.csv --wind-limit 46 --wave-limit 4.59"
     expect run_command("compare message {arguments}") == comparison(expected)
+  })
+}
+
+test "at a speed, a waypoint that's due up to 30 seconds after the message ends is covered"
+    with scenarios {
+  expected = """
+    Covers 2027-01-07T00:00Z to 2027-01-07T06:00Z, 0.00N to 1.00N, 0.00E east to 2.00E.
+    verdict    speed  arrival            max wind  max waves    over  unknown  clear until        track
+    clear    12.0 kt  2027-01-07T06:00Z     10 kt      1.0 m    0:00     0:00  -                  near.csv
+    unknown        -  2027-01-07T07:00Z    10 kt?     1.0 m?    0:00     1:00  2027-01-07T06:00Z  track.csv
+    unknown  12.0 kt  2027-01-07T06:01Z    10 kt?     1.0 m?    0:00     0:01  2027-01-07T06:00Z  far.csv
+
+    """
+  with_ending_message(() => {
+    write_file("near.csv", "lat,lon\n0.5,0.2\n0.5,0.8013\n")
+    write_file("far.csv", "lat,lon\n0.5,0.2\n0.5,0.802\n")
+    options = "{gale_limits} --depart 2027-01-07T03:00Z --speed 12"
+    expect run_command("compare mail.txt near.csv track.csv far.csv {options}")
+      == CommandResult { stdout: expected }
   })
 }
 
@@ -152,6 +172,17 @@ test "each track gets the lines that it would alone, whatever it's compared with
     } else {
       expect together.stdout.lines()[2..].join("\n") == expected.join("\n")
     }
+  })
+}
+
+test "a blank time column is a mistake, which comes before the refusal of own times"
+    with scenarios {
+  with_ending_message(() => {
+    write_file("blank.csv", "lat,lon,time\n0.5,0.2,\n0.5,0.8,\n")
+    options = "{gale_limits} --depart 2027-01-07T03:00Z --speed 12"
+    problem = "time must be a time since 1970 in whole minutes, such as 2027-01-07T06:00Z"
+    expect run_command("compare mail.txt track.csv blank.csv {options}")
+      == refusal(1, "blank.csv: line 2: {problem}")
   })
 }
 

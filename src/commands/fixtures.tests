@@ -7,7 +7,7 @@ import ./forecasts { degrees, forecast_text }
 pub const voyage = "--route route.csv --depart 2027-01-07T00:00Z --slowest 10 --fastest 20"
 pub const pack = "pack forecast.csv {voyage} --max-bytes 100 --out message"
 
-// The first line that's printed for the message that `pack` makes.
+// The coverage of the message that's packed by that command line.
 pub const covers =
   "Covers 2027-01-07T00:00Z to 2027-01-07T12:00Z, 0.00N to 1.00N, 0.00E east to 4.00E."
 
@@ -80,6 +80,19 @@ pub fn with_stormy_detour(scene: fn()) {
     write_file(
       "detour.csv",
       "time,lat,lon\n2027-01-07T07:00Z,40.5,-58.8\n2027-01-07T11:00Z,40.5,-57.6\n",
+    )
+    scene()
+  })
+}
+
+// Six hours of breeze from 0°N 0°E to 1°N 1°E, with a gale east of that. track.csv sails into the
+// gale's cell half a minute after the message ends.
+pub fn with_ending_message(scene: fn()) {
+  with_tool(() => {
+    write_file("mail.txt", "sIE9BgEAkBwBAJAcAubcAA5PdANRlbEADg==\n")
+    write_file(
+      "track.csv",
+      "time,lat,lon\n2027-01-07T05:00Z,0.5,0.798\n2027-01-07T07:00Z,0.5,1.198\n",
     )
     scene()
   })

@@ -94,6 +94,80 @@ test "wherever a storm's file is cut short, the ship isn't shown a breeze" with 
   })
 }
 
+// Half a day across the date line, with times that are 12 hours apart. The wind is in one file, and
+// the waves are in another, which is written in quite another style.
+fn with_wind_and_waves_apart(scene: fn()) {
+  wind = forecast_text([0, 12], [10, 11], [179, 180, -179], (_, _, east) => match east {
+    179 => "11.5,45,"
+    180 => "14.1,100,"
+    else => "33.9,200,"
+  })
+
+  var waves = "\u{feff}wave_m,lon,model,lat,wind_from,wind_kt,time\r\n"
+  for time in ["2027-01-07T02:00+02:00", "2027-01-07T14:00+02:00"] {
+    for north in [10, 11] {
+      for (meters, east) in [("1.01", 179), ("1.3", 180), ("4", 181)] {
+        waves.add("{meters},{east},\"swell, run 2\",{north},NA,NaN,{time}\r\n")
+      }
+    }
+  }
+
+  with_tool(() => {
+    write_file("forecast.csv", wind)
+    write_file("waves.csv", waves)
+    write_file("route.csv", "lat,lon\n10.5,179.5\n10.5,-179.4\n")
+    scene()
+  })
+}
+
+const pack_both = changed(
+  "pack forecast.csv waves.csv {voyage} --out message",
+  "--slowest 0 --fastest 12 --max-bytes 340",
+)
+
+const covers_date_line =
+  "Covers 2027-01-07T00:00Z to 2027-01-07T12:00Z, 10.00N to 11.00N, 179.00E east to 179.00W."
+
+test "wind and waves may come from two files, and a later pack that fails leaves their message"
+    with scenarios {
+  expected = """
+    {covers_date_line}
+    time                  lat      lon  from  max wind  max waves
+    2027-01-07T00:00Z  10.50N  179.50E     E     16 kt      1.4 m
+    2027-01-07T02:00Z  10.50N  179.87E     E     16 kt      1.4 m
+    2027-01-07T02:41Z  10.50N  180.00W   SSW     34 kt      4.0 m
+    2027-01-07T04:00Z  10.50N  179.75W   SSW     34 kt      4.0 m
+    2027-01-07T05:54Z  10.50N  179.40W   SSW     34 kt      4.0 m
+
+    """
+  with_wind_and_waves_apart(() => {
+    packed = run_command("{pack_both} --max-gap 12")
+    expect packed.exit_code == 0 and packed.stdout == ""
+    expect packed.stderr.starts_with("Packed 2 boxes")
+    refused = run_command(changed(pack_both, "--max-gap 12 --max-bytes 30 --text"))
+    expect refused.exit_code == 1 and refused.stdout == ""
+    expect refused.stderr.contains("--max-bytes is too small")
+    expect run_command("show message route.csv --depart 2027-01-07T00:00Z --speed 11 --every 2")
+      == CommandResult { stdout: expected }
+  })
+}
+
+test "times that are all more than --max-gap apart give a message that's all unknown"
+    with scenarios {
+  expected = """
+    {covers_date_line}
+    start              end                 south   north     west     east  from  max wind  max waves
+    2027-01-07T00:00Z  2027-01-07T12:00Z  10.00N  11.00N  179.00E  179.00W     -   unknown    unknown
+
+    """
+  with_wind_and_waves_apart(() => {
+    packed = run_command(pack_both)
+    expect packed.exit_code == 0 and packed.stdout == ""
+    expect packed.stderr.contains("wind is unknown")
+    expect run_command("boxes message") == CommandResult { stdout: expected }
+  })
+}
+
 test "a cell's wind is from the side of its strongest corner, and not its first" with scenarios {
   gale = forecast_text([0, 6], [0, 1], [0, 1], (hour, north, east) => {
     if (hour, north, east) == (0, 0, 0) { "38.1,90,4" } else { "40,270,4" }

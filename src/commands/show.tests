@@ -1,7 +1,9 @@
 // `show`: the lines that it prints along a track, and where it gets the track's times.
 import server/scenarios { CommandResult, run_command, write_file }
 import /src/main { with_tool }
-import ./fixtures { covers, has_own_times, pack, refusal, with_message, with_stormy_detour }
+import ./fixtures {
+  covers, has_own_times, pack, refusal, with_ending_message, with_message, with_stormy_detour,
+}
 import ./forecasts { degrees, forecast_text }
 
 test "show prints the weather along a route at a given speed" with scenarios {
@@ -74,6 +76,20 @@ test "show has no weather for a ship that enters the area just after the message
       "time,lat,lon\n2027-01-07T05:00Z,0.5,-0.202\n2027-01-07T07:00Z,0.5,0.198\n",
     )
     expect run_command("show calm.txt track.csv") == CommandResult { stdout: expected }
+  })
+}
+
+test "show leaves out a gale that the ship enters just after the message ends" with scenarios {
+  expected = """
+    Covers 2027-01-07T00:00Z to 2027-01-07T06:00Z, 0.00N to 1.00N, 0.00E east to 2.00E.
+    time                  lat      lon  from  max wind  max waves
+    2027-01-07T05:00Z   0.50N    0.80E     E     10 kt      1.0 m
+    2027-01-07T06:01Z   0.50N    1.00E     -   unknown    unknown
+    2027-01-07T07:00Z   0.50N    1.20E     -   unknown    unknown
+
+    """
+  with_ending_message(() => {
+    expect run_command("show mail.txt track.csv") == CommandResult { stdout: expected }
   })
 }
 
