@@ -25,3 +25,13 @@ pub fn Chart.weather_in(self, cell: Cell) -> Weather {
   found = @boxes.first_where(box => box.extent.has(cell)) else return unknown_weather
   found.weather
 }
+
+// The period includes its last instant, but not the rest of that minute.
+pub fn Chart.has_ended(self, minute: Minute) -> Bool { minute >= 60 * @coverage.hours.end() }
+
+// Returns the next minute at which the weather may be different, or `latest` if that comes first.
+// Before and after the period, it's all unknown.
+pub fn Chart.next_possible_change(self, minute: Minute, latest: Minute) -> Minute {
+  if minute > 60 * @coverage.hours.end() { return latest }
+  min(max(minute + 1, 60 * @coverage.hours.start), latest)
+}

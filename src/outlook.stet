@@ -2,7 +2,7 @@
 import ./chart { Chart }
 import ./coverage { Minute }
 import ./limits { Limits, is_unknown }
-import ./track { Track, next_possible_change }
+import ./track { Track }
 import ./weather { Weather, wave_decimeters, wind_knots }
 
 pub type Verdict = clear | unknown | over
@@ -27,27 +27,32 @@ pub fn Outlook.of(track: Track, chart: Chart, limits: Limits) -> Outlook {
 
   claim (result.verdict is :clear) == (result.clear_until is none)
 
-  arrival = track.arrival()
+  last_minute = max(track.arrival() - 1, track.departure())
   var outlook = Outlook {}, minute = track.departure()
-  loop {
+  while minute < last_minute {
+    invariant minute <= last_minute
     invariant if outlook.verdict is :clear {
       every at in track.departure()..minute { is_clear_from(at, track, chart, limits) }
     }
 
-    // The minutes outside the chart's period are all alike, but for the last, which may end in it.
-    end = max(min(next_possible_change(chart, minute) else arrival, arrival - 1), minute + 1)
-    outlook.add(track.weather_during(chart, minute), limits, minute, min(end, arrival))
+    // The minutes outside the chart's period are all alike, so they're added at once.
+    next = chart.next_possible_change(minute, last_minute)
+    outlook.add(track.weather_during(chart, minute), limits, minute, next)
     prove if outlook.verdict is :clear {
-      end == minute + 1 and is_clear_from(minute, track, chart, limits)
+      next == minute + 1 and is_clear_from(minute, track, chart, limits)
     }
 
-    prove if outlook.verdict is :clear and end == arrival {
-      is_clear_from(arrival, track, chart, limits)
-    }
-
-    if end >= arrival { return outlook }
-    minute = end
+    minute = next
   }
+
+  // The last minute takes in the arrival, which may be just as the period starts.
+  outlook.add(track.weather_during(chart, last_minute), limits, last_minute, track.arrival())
+  prove if outlook.verdict is :clear {
+    is_clear_from(last_minute, track, chart, limits)
+      and is_clear_from(track.arrival(), track, chart, limits)
+  }
+
+  outlook
 }
 
 // Whether the weather is clear where the ship is at a minute, and in each cell that it enters

@@ -118,7 +118,7 @@ pub fn Track.each_reading(self, chart: Chart, interval: Int, report: fn(Reading)
     since_regular = (reading.minute - departure) % interval
     if since_regular == 0 or reading.weather != shown { report(reading) }
     next_regular = min(reading.minute - since_regular + interval, arrival)
-    minute = min(next_possible_change(chart, reading.minute) else next_regular, next_regular)
+    minute = chart.next_possible_change(reading.minute, next_regular)
     next = look_up(chart, minute, @position_at(minute))
     var changes = @changes_after(reading, chart)
     if changes.last()?.weather == next.weather { _ = changes.pop() }
@@ -138,7 +138,7 @@ fn Track.changes_after(self, reading: Reading, chart: Chart) -> List<Reading> {
     change.weather == unknown_weather or is_reached_in_period(change, self, chart.coverage)
   }
 
-  end = if has_ended(chart, reading.minute) { reading.minute } else { reading.minute + 1 }
+  end = if chart.has_ended(reading.minute) { reading.minute } else { reading.minute + 1 }
   var changes = List<Reading>(), weather = reading.weather
   for position in @crossings(chart.coverage, reading.minute, end) {
     entered = look_up(chart, reading.minute, position)
@@ -159,7 +159,7 @@ pub fn Track.weather_during(self, chart: Chart, minute: Minute) -> List<Weather>
   claim result.has(unknown_weather) or has_all_from(minute, result, self, chart)
   claim if minute + 1 == @arrival() { has_all_from(@arrival(), result, self, chart) }
 
-  is_late = has_ended(chart, minute)
+  is_late = chart.has_ended(minute)
   has_arrived = minute == @arrival()
   var met = @weather_passed(chart, minute, if is_late or has_arrived { minute } else { minute + 1 })
   if is_late and not has_arrived { met.push(unknown_weather) }
@@ -180,13 +180,4 @@ spec fn has_all_from(minute: Minute, met: [Weather], track: Track, chart: Chart)
 fn Track.weather_passed(self, chart: Chart, minute: Minute, end: Int) -> List<Weather> {
   positions = [@position_at(minute)] + @crossings(chart.coverage, minute, end)
   positions.map(position => chart.weather_at(minute, position))
-}
-
-// A chart's period includes its last instant, but not the rest of that minute.
-fn has_ended(chart: Chart, minute: Minute) -> Bool { minute >= 60 * chart.coverage.hours.end() }
-
-// Before and after a chart's period, everything is unknown.
-pub fn next_possible_change(chart: Chart, minute: Minute) -> Int? {
-  hours = chart.coverage.hours
-  if minute > 60 * hours.end() { none } else { max(minute + 1, 60 * hours.start) }
 }
