@@ -46,10 +46,11 @@ pub fn Outlook.of(track: Track, chart: Chart, limits: Limits) -> Outlook {
   }
 
   // The last minute takes in the arrival, which may be just as the period starts.
-  outlook.add(track.weather_during(chart, last_minute), limits, last_minute, track.arrival())
-  prove if outlook.verdict is :clear {
-    is_clear_from(last_minute, track, chart, limits)
-      and is_clear_from(track.arrival(), track, chart, limits)
+  met = track.weather_during(chart, last_minute)
+  outlook.add(met, limits, last_minute, track.arrival())
+  prove if outlook.verdict is :clear { is_clear_from(last_minute, track, chart, limits) }
+  prove if outlook.verdict is :clear and last_minute + 1 == track.arrival() {
+    is_clear_from(track.arrival(), track, chart, limits)
   }
 
   outlook

@@ -97,13 +97,27 @@ pub spec fn is_read_from(reading: Reading, chart: Chart) -> Bool {
 pub spec fn is_reached_in_period(reading: Reading, track: Track, coverage: Coverage) -> Bool {
   Reading { minute, position, .. } = reading
   end = 60 * coverage.hours.end()
+  until = min(minute + 1, min(end, track.arrival()))
   60 * coverage.hours.start <= minute <= end
     and (position == track.position_at(minute)
-      or track.crossings(coverage, minute, min(minute + 1, end)).has(position))
+      or track.crossings(coverage, minute, until).has(position))
 }
 
 fn look_up(chart: Chart, minute: Minute, position: Position) -> Reading {
   Reading { minute, position, weather: chart.weather_at(minute, position) }
+}
+
+fn Track.reading_at(self, chart: Chart, minute: Minute) -> Reading {
+  look_up(chart, minute, @position_at(minute))
+}
+
+// Follows the ship through a minute, for both `show` and `compare`, and returns where it enters
+// each cell. The minute is cut short to an instant if the ship arrives or the chart has ended.
+fn Track.crossings_during(self, chart: Chart, minute: Minute) -> List<Position> {
+  require minute <= @arrival()
+
+  end = if minute == @arrival() or chart.has_ended(minute) { minute } else { minute + 1 }
+  @crossings(chart.coverage, minute, end)
 }
 
 // Reports the departure, the arrival, every `interval` minutes between them, and each change in the
@@ -112,23 +126,29 @@ fn look_up(chart: Chart, minute: Minute, position: Position) -> Reading {
 pub fn Track.each_reading(self, chart: Chart, interval: Int, report: fn(Reading)) {
   require interval > 0
 
-  (departure, arrival) = (@departure(), @arrival())
-  var reading = look_up(chart, departure, @position_at(departure)), shown: Weather? = none
-  while reading.minute < arrival {
-    since_regular = (reading.minute - departure) % interval
-    if since_regular == 0 or reading.weather != shown { report(reading) }
-    next_regular = min(reading.minute - since_regular + interval, arrival)
-    minute = chart.next_possible_change(reading.minute, next_regular)
-    next = look_up(chart, minute, @position_at(minute))
+  var reading = @reading_at(chart, @departure())
+  report(reading)
+  while reading.minute < @arrival() {
+    regular = @next_regular_minute(reading.minute, interval)
+    next = @reading_at(chart, chart.next_possible_change(reading.minute, regular))
+
+    // A change that lasts until the next reading is left for that one to report.
     var changes = @changes_after(reading, chart)
     if changes.last()?.weather == next.weather { _ = changes.pop() }
     for change in changes { report(change) }
-    shown = changes.last()?.weather else reading.weather
+
+    last_reported = changes.last()?.weather else reading.weather
+    if next.minute == regular or next.weather != last_reported { report(next) }
     reading = next
   }
 
-  report(reading)
+  // The last legs may take no time.
   for change in @changes_after(reading, chart) { report(change) }
+}
+
+// Returns the next minute that's a whole number of intervals from the departure, or the arrival.
+fn Track.next_regular_minute(self, minute: Minute, interval: Int) -> Minute {
+  min(minute + interval - (minute - @departure()) % interval, @arrival())
 }
 
 // Returns the changes in the weather from one whole minute's reading until the next minute.
@@ -138,9 +158,8 @@ fn Track.changes_after(self, reading: Reading, chart: Chart) -> List<Reading> {
     change.weather == unknown_weather or is_reached_in_period(change, self, chart.coverage)
   }
 
-  end = if chart.has_ended(reading.minute) { reading.minute } else { reading.minute + 1 }
   var changes = List<Reading>(), weather = reading.weather
-  for position in @crossings(chart.coverage, reading.minute, end) {
+  for position in @crossings_during(chart, reading.minute) {
     entered = look_up(chart, reading.minute, position)
     if entered.weather != weather { changes.push(entered) }
     weather = entered.weather
@@ -159,11 +178,9 @@ pub fn Track.weather_during(self, chart: Chart, minute: Minute) -> List<Weather>
   claim result.has(unknown_weather) or has_all_from(minute, result, self, chart)
   claim if minute + 1 == @arrival() { has_all_from(@arrival(), result, self, chart) }
 
-  is_late = chart.has_ended(minute)
-  has_arrived = minute == @arrival()
-  var met = @weather_passed(chart, minute, if is_late or has_arrived { minute } else { minute + 1 })
-  if is_late and not has_arrived { met.push(unknown_weather) }
-  if minute + 1 == @arrival() { met.append(@weather_passed(chart, @arrival(), @arrival())) }
+  var met = @weather_passed(chart, minute)
+  if chart.has_ended(minute) and minute < @arrival() { met.push(unknown_weather) }
+  if minute + 1 == @arrival() { met.append(@weather_passed(chart, @arrival())) }
   met
 }
 
@@ -176,8 +193,8 @@ spec fn has_all_from(minute: Minute, met: [Weather], track: Track, chart: Chart)
     }
 }
 
-// Returns this minute's weather in each cell that the ship is in from then until `end`.
-fn Track.weather_passed(self, chart: Chart, minute: Minute, end: Int) -> List<Weather> {
-  positions = [@position_at(minute)] + @crossings(chart.coverage, minute, end)
+// Returns the weather where the ship is at a minute, and in each cell that it then enters.
+fn Track.weather_passed(self, chart: Chart, minute: Minute) -> List<Weather> {
+  positions = [@position_at(minute)] + @crossings_during(chart, minute)
   positions.map(position => chart.weather_at(minute, position))
 }
