@@ -1,12 +1,11 @@
 // The shore's half: the `pack` command.
 import cli
 import io
-import system
 import ./audit { invents_no_waves, never_understates_rows }
 import ./corners
 import ./coverage { Cell }
 import ./decoder { decode }
-import ./forecast { Forecast, Sample, SampleReader }
+import ./forecast_files { read_forecast }
 import ./gaps
 import ./grid { Grid }
 import ./mail
@@ -151,81 +150,4 @@ fn read_routes(files: [cli.File]) -> List<Route> {
   }
 
   routes
-}
-
-fn read_forecast(files: [cli.File]) -> Forecast {
-  // No row that's read is left out.
-  claim if succeeds {
-    every SampleReader.read(_, _) returned row {
-      if row is some(sample) { result.samples.has(sample) }
-    }
-  }
-
-  // No file stops in the middle of a line.
-  claim never uses files except [files.read]
-  claim if succeeds {
-    every file in files { ends_with_line_break(file.path()) }
-  }
-
-  var samples = List<Sample>()
-  for file in files {
-    add_samples(edit samples, file) catch BadInput(e) { fail e.in_file(file.text()) }
-  }
-
-  Forecast.of(samples)
-}
-
-// Whether all that's been read of a file shows that its last byte is a line break.
-spec fn ends_with_line_break(path: Path) -> Bool {
-  every contents: List<u8> {
-    if io.holds(path.display(), contents) { contents.last() == '\n' }
-  }
-}
-
-fn add_samples(edit samples: List<Sample>, file: cli.File) {
-  // A file never passes for read without adding to the forecast.
-  claim if succeeds { samples.size > old samples.size }
-  claim if succeeds { ends_with_line_break(file.path()) }
-
-  claim every earlier in old samples { samples.has(earlier) }
-  claim if succeeds {
-    every SampleReader.read(_, _) returned row {
-      if row is some(sample) { samples.has(sample) }
-    }
-  }
-
-  size_before = samples.size
-  var input = io.reader(file.path()), reader = SampleReader.new()
-
-  // `each_line` would pass on an unfinished line too, and half of a number is still a number.
-  var searched = 0
-  while input.fill(searched + 1) > searched {
-    invariant input.name == file.path().display() and input.end == system.no_limit
-    invariant 0 <= searched <= input.buffered().size
-    invariant if input.position() == 0 { samples.size == size_before }
-    invariant every contents: List<u8> {
-      if io.holds(file.path().display(), contents) {
-        input.position() + searched <= contents.size
-          and (input.position() == 0 or contents[input.position() - 1] == '\n')
-      }
-    }
-
-    found = input.buffered()[searched..].find('\n') else {
-      searched = input.buffered().size
-      continue
-    }
-
-    var line = input.buffered()[..searched + found]
-    if input.position() == 0 { line = line.strip_prefix("\u{feff}") else line }
-    if reader.read(line.strip_suffix("\r") else line) is some(sample) { samples.push(sample) }
-    input.skip(searched + found + 1)
-    searched = 0
-  }
-
-  if searched > 0 {
-    fail BadInput { problem: "the last line has no line break, so the file may be cut short" }
-  }
-
-  // Skipping it could lose a whole time, and the times on each side would hide the gap.
-  if samples.size == size_before { fail BadInput { problem: "there are no rows of forecast" } }
 }
