@@ -1,20 +1,13 @@
 // Works out which cells the ship could be in at each step of time.
-import ./coverage {
-  Axis, Cell, Coverage, Extent, Index, Minute, Position, Span, full_circle, is_part_of,
-}
+import ./coverage { Axis, Cell, Coverage, Extent, Index, Minute, Span, full_circle, is_part_of }
 import ./layout
+import ./route { Route }
 import ./sphere { Leg, Point, Radius, miles_between, point_at, point_of }
 
 // The speeds are in knots made good along the route, and the corridor is how many miles the ship
 // may stray to either side of it.
-pub data Voyage {
-  origin: Position,
-  legs: List<Leg>,
-  departure: Minute,
-  slowest: F64,
-  fastest: F64,
-  corridor: F64,
-} where 0.0 <= slowest <= fastest and fastest > 0.0 and corridor >= 0.0
+pub data Voyage { route: Route, departure: Minute, slowest: F64, fastest: F64, corridor: F64 }
+  where 0.0 <= slowest <= fastest and fastest > 0.0 and corridor >= 0.0
 
 // `is_reachable` has an item for each cell of the coverage, in the order of `layout.offset_of`.
 pub data Reach { coverage: Coverage, is_reachable: List<Bool> }
@@ -92,11 +85,11 @@ fn Reach.of(visits: [Visit], forecast: Coverage) -> Reach {
 
 // Whether the geometry puts the ship in a cell of the forecast, on any of its legs.
 pub spec fn could_be_in(voyage: Voyage, forecast: Coverage, cell: Cell) -> Bool {
-  any leg in 0..voyage.legs.size { could_be_in_on(voyage, forecast, cell, leg) }
+  any leg in 0..voyage.route.legs.size { could_be_in_on(voyage, forecast, cell, leg) }
 }
 
 spec fn could_be_in_on(voyage: Voyage, forecast: Coverage, cell: Cell, leg: Size) -> Bool {
-  require leg < voyage.legs.size
+  require leg < voyage.route.legs.size
 
   cell_radius = radius_of_cells(forecast, cell.row)
   circle = Circle {
@@ -107,9 +100,9 @@ spec fn could_be_in_on(voyage: Voyage, forecast: Coverage, cell: Cell, leg: Size
 
   times_near(
     voyage,
-    point_of(voyage.origin),
-    voyage.legs[leg],
-    miles_in(voyage.legs[..leg]),
+    point_of(voyage.route.origin),
+    voyage.route.legs[leg],
+    miles_in(voyage.route.legs[..leg]),
     circle,
     forecast.hours,
   ) is some(times) and times.has(cell.time)
@@ -202,7 +195,7 @@ fn find_visits(voyage: Voyage, forecast: Coverage) -> List<Visit> {
     }
   }
 
-  origin = point_of(voyage.origin)
+  origin = point_of(voyage.route.origin)
   var visits = List<Visit>()
   for row in 0..forecast.latitudes.cells {
     invariant every visit in visits { is_within(visit, forecast) }
@@ -227,9 +220,9 @@ fn find_visits(voyage: Voyage, forecast: Coverage) -> List<Visit> {
       circle = Circle { center: center_of(forecast, row, column), miles, with_corridor }
       spec earlier = visits
       var miles_before = 0.0
-      for at, leg in voyage.legs {
+      for at, leg in voyage.route.legs {
         invariant every visit in visits { is_within(visit, forecast) }
-        invariant identical(miles_before, miles_in(voyage.legs[..at]))
+        invariant identical(miles_before, miles_in(voyage.route.legs[..at]))
         invariant every cell: Cell {
           if has_cell(earlier, cell) { has_cell(visits, cell) }
         }

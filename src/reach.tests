@@ -1,7 +1,6 @@
 import math { pi }
 import random
-import ./coverage { degree }
-import ./route { Route }
+import ./coverage { Position, degree }
 
 // Ten days of the whole Earth, in cells of 2° and 3 hours, from hour 1000.
 const globe = Coverage {
@@ -15,11 +14,7 @@ fn at(latitude: Int, longitude: Int) -> Position {
 }
 
 fn voyage_by(waypoints: [Position], slowest: F64, fastest: F64, corridor: F64) -> Voyage {
-  legs = List.filled_by(waypoints.size - 1, i => {
-    Leg.between(waypoints[i], waypoints[i + 1]) else panic("they're opposite")
-  })
-
-  Voyage { origin: waypoints[0], legs, departure: 60 * 1000, slowest, fastest, corridor }
+  Voyage { route: Route.through(waypoints), departure: 60 * 1000, slowest, fastest, corridor }
 }
 
 fn reach_of(voyage: Voyage) -> Reach { find([voyage], globe) }
@@ -117,7 +112,7 @@ test "a ship that sails at changing speeds, and strays, is always in a reachable
   reach = reach_of(voyage)
   var rng = random.new(seed), run = 0.0
   for hour in 0..=240 {
-    [first, second] = voyage.legs else panic("there are two legs")
+    [_, first, second] = voyage.route.legs else panic("there's a leg to each waypoint")
     if run > first.miles + second.miles { break }
     on_route = if run < first.miles {
       first.position_after(run)
@@ -223,12 +218,11 @@ test "on any grid, a ship is in a reachable cell at every minute, speed and side
     waypoints.push(Position { latitude, longitude: east.floor_mod(full_circle) })
   }
 
-  Route { origin, legs } = Route.through(waypoints)
   slowest = pick(edit rng, 0.0, 12.0)
   fastest = pick(edit rng, max(slowest, 1.0), 30.0)
   corridor = pick(edit rng, 0.0, 120.0)
   departure = 60 * 995 + rng.below(600)
-  voyage = Voyage { origin, legs, departure, slowest, fastest, corridor }
+  voyage = Voyage { route: Route.through(waypoints), departure, slowest, fastest, corridor }
   reach: Reach? = find([voyage], forecast) catch _ { none }
 
   fixes = waypoints.map(waypoint => Fix.of(waypoint))

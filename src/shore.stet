@@ -81,8 +81,7 @@ pub fn pack(files: Files, options: PackOptions) {
 
   routes = read_routes(options.routes)
   voyages = routes.map(route => Voyage {
-    origin: route.origin,
-    legs: route.legs,
+    route,
     departure: options.depart.minute,
     slowest: options.slowest,
     fastest: options.fastest,
