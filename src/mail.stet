@@ -7,6 +7,32 @@ import ./decoder { Refusal, decode }
 
 const line_width = 64
 
+// How a message is saved.
+pub type Form = binary | text
+
+pub fn Form.contents(self, message: [u8]) -> List<u8> {
+  match self {
+    :binary => copy message
+    :text => to_text(message)
+  }
+}
+
+// Returns the size of the contents for a message of this many bytes.
+pub fn Form.saved_size(self, byte_count: Size) -> Int {
+  match self {
+    :binary => byte_count
+    :text => text_size(byte_count)
+  }
+}
+
+// Returns the most bytes that a message may have, if its contents are to be within a limit.
+pub fn Form.room(self, max_saved_size: Size) -> Size {
+  match self {
+    :binary => max_saved_size
+    :text => capacity(max_saved_size)
+  }
+}
+
 // `codec.base64_wrapped` gives the same text, but claims nothing that would prove the byte limit.
 pub fn to_text(bytes: [u8]) -> List<u8> {
   claim result.size == text_size(bytes.size)
@@ -33,13 +59,13 @@ pub fn to_text(bytes: [u8]) -> List<u8> {
 }
 
 // Returns the size of the text for this many bytes, with its padding and line feeds.
-pub fn text_size(byte_count: Size) -> Int {
+fn text_size(byte_count: Size) -> Int {
   characters = 4 * byte_count.ceil_div(3)
   characters + characters.ceil_div(line_width)
 }
 
 // Returns the most bytes whose text is within a limit.
-pub fn capacity(max_text_size: Size) -> Size {
+fn capacity(max_text_size: Size) -> Size {
   claim every count: Size { (count <= result) == (text_size(count) <= max_text_size) }
 
   line_feeds = max_text_size.ceil_div(line_width + 1)

@@ -2,6 +2,7 @@
 import cli
 import ./coverage { Minute }
 import ./limits { Limits }
+import ./mail { Form }
 import ./sheet { parse_minute, time_example }
 import ./words
 
@@ -44,6 +45,10 @@ pub PackOptions is cli.Cli {
 
 pub fn PackOptions.limits(self) -> Limits? {
   Limits { knots: try @wind_limit, meters: try @wave_limit }
+}
+
+pub fn PackOptions.form(self) -> Form {
+  if @is_text { :text } else { :binary }
 }
 
 pub data ShowOptions {

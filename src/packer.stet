@@ -42,7 +42,7 @@ pub fn pack(grid: Grid, is_reachable: [Bool], max_bytes: Size, limits: Limits? =
   bytes
 }
 
-fn unpack(bytes: [u8]) -> Chart {
+pub fn unpack(bytes: [u8]) -> Chart {
   decode(bytes) catch _ { panic("a message that was just packed can be unpacked") }
 }
 

@@ -2,17 +2,20 @@
 import cli
 import io
 import ./audit { invents_no_waves, never_understates_rows }
+import ./chart { Chart }
 import ./corners
-import ./coverage { Cell }
+import ./coverage { Cell, is_part_of }
 import ./decoder { decode }
+import ./forecast { Forecast }
 import ./forecast_files { read_forecast }
 import ./gaps
 import ./grid { Grid }
+import ./limits { Limits }
 import ./mail
 import ./options { Files, PackOptions }
 import ./packer
 import ./quality { FalseAlarms, Quality }
-import ./reach { Voyage }
+import ./reach { Reach, Voyage }
 import ./route { Route }
 import ./sheet { BadInput }
 import ./straits
@@ -72,63 +75,16 @@ pub fn pack(files: Files, options: PackOptions) {
   claim never uses Console except [io.save]
   claim never uses Stdout except [io.save]
 
-  out = options.out.path()
-  for input in files + options.routes {
-    if io.is_same_file(input.path(), out) {
-      fail BadInput { problem: "--out is one of the inputs" }
-    }
-  }
-
+  refuse_to_overwrite(files + options.routes, options.out)
   routes = read_routes(options.routes)
-  voyages = routes.map(route => Voyage {
-    route,
-    departure: options.depart.minute,
-    slowest: options.slowest,
-    fastest: options.fastest,
-    corridor: options.corridor,
-  })
-
   forecast = read_forecast(files)
-  found = reach.find(voyages, forecast.coverage) catch outside {
-    problem = "the voyage is outside the forecast. {words.coverage_text(forecast.coverage)}"
-    fail BadInput { problem }.in_file(options.routes[outside.at].text())
-  }
+  found = find_reach(routes, forecast, options)
+  (grid, message) = make_message(forecast, routes, found, options)
+  contents = options.form().contents(message)
+  io.save(options.out.path(), contents)
 
-  proof corners.a_part_is_on_the_grid(found.coverage, forecast)
-  var grid = Grid.of(forecast, found.coverage, options.max_gap)
-  squares = routes.flat_map(route => straits.squares_along(route, found.coverage))
-  straits.mark(edit grid, squares)
-  prove every cell: Cell {
-    if grid.coverage.extent().has(cell) {
-      corners.bounds_forecast(grid.at(cell), forecast, grid.coverage, cell, options.max_gap)
-    }
-  }
-
-  room = if options.is_text { mail.capacity(options.max_bytes) } else { options.max_bytes }
-  bytes = packer.pack(grid, found.is_reachable, room, options.limits()) catch e {
-    least = if options.is_text { mail.text_size(e.least_bytes) } else { e.least_bytes }
-    fail BadInput { problem: "--max-bytes is too small: one box takes {least} bytes" }
-  }
-
-  prove every route in routes {
-    every square in straits.squares_along(route, found.coverage) { squares.has(square) }
-  }
-
-  prove every route in routes {
-    invents_no_waves(decode(bytes), forecast, straits.squares_along(route, found.coverage))
-  }
-
-  prove never_understates_rows(decode(bytes), forecast, options.max_gap)
-  contents = if options.is_text { mail.to_text(bytes) } else { copy bytes }
-  io.save(out, contents)
-  chart = decode(bytes) catch _ { panic("the message has been audited") }
-  io.print_error("Packed {chart.boxes.size.with_noun("box", "boxes")} into {contents.size} bytes.")
-  io.print_error(words.coverage_text(chart.coverage))
-  io.print_error(Quality.of(chart, grid, found.is_reachable).report())
-  if options.limits() is some(limits) {
-    io.print_error(FalseAlarms.of(chart, grid, found.is_reachable, limits).report())
-  }
-
+  chart = packer.unpack(message)
+  print_summary(chart, contents.size, grid, found, options.limits())
   for step in gaps.suspect_steps(forecast.hours, chart.coverage.hours, options.max_gap) {
     io.print_error(step.warning())
   }
@@ -137,6 +93,14 @@ pub fn pack(files: Files, options: PackOptions) {
 // The binary message that a saved file holds. Text that can't be converted holds no bytes.
 spec fn message_in(saved: [u8], is_text: Bool) -> [u8] {
   if is_text { mail.converted(saved) else [] } else { saved }
+}
+
+fn refuse_to_overwrite(inputs: [cli.File], out: cli.File) {
+  for input in inputs {
+    if io.is_same_file(input.path(), out.path()) {
+      fail BadInput { problem: "--out is one of the inputs" }
+    }
+  }
 }
 
 fn read_routes(files: [cli.File]) -> List<Route> {
@@ -149,4 +113,75 @@ fn read_routes(files: [cli.File]) -> List<Route> {
   }
 
   routes
+}
+
+// The routes are those of `options.routes`, in the same order.
+fn find_reach(routes: [Route], forecast: Forecast, options: PackOptions) -> Reach {
+  voyages = routes.map(route => Voyage {
+    route,
+    departure: options.depart.minute,
+    slowest: options.slowest,
+    fastest: options.fastest,
+    corridor: options.corridor,
+  })
+
+  reach.find(voyages, forecast.coverage) catch outside {
+    problem = "the voyage is outside the forecast. {words.coverage_text(forecast.coverage)}"
+    fail BadInput { problem }.in_file(options.routes[outside.at].text())
+  }
+}
+
+// Returns the forecast's cells in the reach's coverage, and the binary message that bounds them.
+fn make_message(
+  forecast: Forecast,
+  routes: [Route],
+  found: Reach,
+  options: PackOptions,
+) -> (Grid, List<u8>) {
+  proved require is_part_of(found.coverage, forecast.coverage)
+  claim if succeeds {
+    options.form().saved_size(result.1.size) <= options.max_bytes
+  }
+
+  claim if succeeds {
+    never_understates_rows(decode(result.1), forecast, options.max_gap)
+  }
+
+  claim if succeeds {
+    chart = decode(result.1)
+    every route in routes {
+      invents_no_waves(chart, forecast, straits.squares_along(route, chart.coverage))
+    }
+  }
+
+  proof corners.a_part_is_on_the_grid(found.coverage, forecast)
+  var grid = Grid.of(forecast, found.coverage, options.max_gap)
+  squares = routes.flat_map(route => straits.squares_along(route, found.coverage))
+  straits.mark(edit grid, squares)
+  prove every cell: Cell {
+    if grid.coverage.extent().has(cell) {
+      corners.bounds_forecast(grid.at(cell), forecast, grid.coverage, cell, options.max_gap)
+    }
+  }
+
+  room = options.form().room(options.max_bytes)
+  message = packer.pack(grid, found.is_reachable, room, options.limits()) catch e {
+    least = options.form().saved_size(e.least_bytes)
+    fail BadInput { problem: "--max-bytes is too small: one box takes {least} bytes" }
+  }
+
+  prove every route in routes {
+    every square in straits.squares_along(route, found.coverage) { squares.has(square) }
+  }
+
+  (grid, message)
+}
+
+fn print_summary(chart: Chart, saved_size: Size, grid: Grid, found: Reach, limits: Limits?) {
+  io.print_error("Packed {chart.boxes.size.with_noun("box", "boxes")} into {saved_size} bytes.")
+  io.print_error(words.coverage_text(chart.coverage))
+  io.print_error(Quality.of(chart, grid, found.is_reachable).report())
+  if limits is some(given) {
+    io.print_error(FalseAlarms.of(chart, grid, found.is_reachable, given).report())
+  }
 }
