@@ -34,6 +34,9 @@ fn longitudes_text(axis: Axis) -> Text {
   "{longitude_text(axis.start)} east to {longitude_text(axis.end())}"
 }
 
+pub fn wind_text(knots: Int) -> Text { "{knots} kt" }
+pub fn waves_text(decimeters: Int) -> Text { "{decimeters / 10}.{decimeters % 10} m" }
+
 pub const weather_headings = "  from  max wind  max waves"
 
 // Whether a line ends with the columns for this wind and these waves.
@@ -61,12 +64,12 @@ pub fn weather_columns(weather: Weather) -> Text {
 
   (from, wind) = match wind_knots(weather.wind) {
     none => ("-", "unknown")
-    some(0) => ("-", "0 kt")
-    some(knots) => (compass_name(weather.from), "{knots} kt")
+    some(0) => ("-", wind_text(0))
+    some(knots) => (compass_name(weather.from), wind_text(knots))
   }
 
-  waves = if wave_decimeters(weather.wave) is some(tenths) {
-    "{tenths / 10}.{tenths % 10} m"
+  waves = if wave_decimeters(weather.wave) is some(decimeters) {
+    waves_text(decimeters)
   } else {
     "unknown"
   }

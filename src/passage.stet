@@ -1,0 +1,40 @@
+// Reads the tracks that `show` and `compare` are given, and gives times to those that have none.
+import cli
+import io
+import ./options { Positive, Time }
+import ./route { Route }
+import ./sheet { BadInput, has_column }
+import ./track { Track }
+
+// A track at one speed, or at its own times.
+pub data Passage { name: Text, knots: F64?, track: Track }
+
+pub fn read_passages(files: [cli.File], depart: Time?, speeds: [Positive]) -> List<Passage> {
+  var passages = List<Passage>()
+  for file in files {
+    passages.append(read_track(file, depart, speeds) catch BadInput(e) {
+      fail e.in_file(file.text())
+    })
+  }
+
+  if depart is not none and passages.all(passage => passage.knots is none) {
+    problem = "the track has its own times, so --depart and --speed would do nothing"
+    fail BadInput { problem }.in_file(files[0].text())
+  }
+
+  passages
+}
+
+// Returns one passage for a track that has its own times, or else one at each speed. The file is
+// read just once, since it may be a pipe.
+fn read_track(file: cli.File, depart: Time?, speeds: [Positive]) -> List<Passage> {
+  (name, bytes) = (file.text(), io.read(file.path()))
+  if depart is some(departure) and not has_column(bytes, "time") {
+    route = Route.parse(bytes)
+    speeds.map(knots => {
+      Passage { name, knots, track: Track.at_speed(route, departure.minute, knots) }
+    })
+  } else {
+    [Passage { name, knots: none, track: Track.parse(bytes) }]
+  }
+}
