@@ -2,9 +2,8 @@
 import cli
 import io
 import ./options { Positive, Time }
-import ./route { Route }
-import ./sheet { BadInput, has_column }
-import ./track { Track }
+import ./sheet { BadInput }
+import ./track { Proposal, Track }
 
 // A track at one speed, or at its own times.
 pub data Passage { name: Text, knots: F64?, track: Track }
@@ -29,12 +28,11 @@ pub fn read_passages(files: [cli.File], depart: Time?, speeds: [Positive]) -> Li
 // read just once, since it may be a pipe.
 fn read_track(file: cli.File, depart: Time?, speeds: [Positive]) -> List<Passage> {
   (name, bytes) = (file.text(), io.read(file.path()))
-  if depart is some(departure) and not has_column(bytes, "time") {
-    route = Route.parse(bytes)
-    speeds.map(knots => {
+  departure = depart else return [Passage { name, knots: none, track: Track.parse(bytes) }]
+  match take Proposal.parse(bytes) {
+    :timed(track) => [Passage { name, knots: none, track }]
+    :untimed(route) => speeds.map(knots => {
       Passage { name, knots, track: Track.at_speed(route, departure.minute, knots) }
     })
-  } else {
-    [Passage { name, knots: none, track: Track.parse(bytes) }]
   }
 }

@@ -1,5 +1,5 @@
-// Reads the waypoints of a route.
-import ./coverage { Position }
+// Reads the waypoints of a route or a track.
+import ./coverage { Minute, Position }
 import ./sheet { BadInput, Sheet }
 import ./sphere { Leg }
 
@@ -18,11 +18,35 @@ pub fn Route.through(waypoints: [Position]) -> Route {
   Route { origin, legs }
 }
 
-pub fn Route.parse(file: [u8]) -> Route {
-  var sheet = Sheet(["lat", "lon"]), waypoints = List<Position>()
-  for line in file.split('\n') {
-    if sheet.add_line(line) { waypoints.push(sheet.position(0)) }
+pub fn Route.parse(file: [u8]) -> Route { Waypoints.parse(file, :ignored).route }
+
+// What to make of a file's `time` column.
+pub type TimeColumn = ignored | optional | required
+
+// `times` has one for each waypoint, or is empty if no `time` column was read.
+pub data Waypoints { route: Route, times: List<Minute> }
+
+pub fn Waypoints.parse(file: [u8], time_column: TimeColumn) -> Waypoints {
+  var sheet = match time_column {
+    :ignored => Sheet(["lat", "lon"])
+    :optional => Sheet(["lat", "lon"], optional_names: ["time"])
+    :required => Sheet(["lat", "lon", "time"])
   }
 
-  Route.through(waypoints)
+  var positions = List<Position>(), times = List<Minute>()
+  for line in file.split('\n') {
+    if not sheet.add_line(line) { continue }
+    if sheet.has_column("time") {
+      time = sheet.minute(2)
+      if times.last() is some(previous) and time <= previous {
+        fail sheet.mistake("each time must be later than the one before")
+      }
+
+      times.push(time)
+    }
+
+    positions.push(sheet.position(0))
+  }
+
+  Waypoints { route: Route.through(positions), times }
 }

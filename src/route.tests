@@ -10,3 +10,7 @@ test "a route that's empty or ambiguous is refused" {
     problem: "waypoints 2 and 3 are opposite, so add one between",
   }
 }
+
+test "a route's time column is ignored, whatever it holds" {
+  expect Route.parse("time,lat,lon,time\n,1,0,soon\n").legs.size == 1
+}

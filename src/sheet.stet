@@ -11,12 +11,19 @@ pub data BadInput { problem: Text }
 
 pub fn BadInput.in_file(self, name: Str) -> BadInput { BadInput { problem: "{name}: {@problem}" } }
 
-pub unique type Sheet { reader: csv.LineReader, names: List<Text>, columns: List<Size>, line: Int }
+pub unique type Sheet {
+  reader: csv.LineReader,
+  names: List<Text>,
+  optional_names: List<Text>,
+  columns: List<Size>,
+  line: Int,
+}
 
-// The file has to have each of these columns once, in any order. Others are ignored.
-pub fn Sheet.new(take names: List<Text>) -> Sheet {
+// The file has to have each of these columns once, in any order. Others are ignored. Any of the
+// optional names that it has are put after the rest, and then count as they do.
+pub fn Sheet.new(take names: List<Text>, take optional_names: List<Text> = []) -> Sheet {
   options = csv.Options { header_rules: csv.HeaderRules { duplicate_names: :first } }
-  Sheet { reader: csv.named_line_reader_with(options), names, columns: [], line: 0 }
+  Sheet { reader: csv.named_line_reader_with(options), names, optional_names, columns: [], line: 0 }
 }
 
 // Returns true if the line was a row, whose cells can then be read.
@@ -29,27 +36,25 @@ pub fn Sheet.add_line(edit self, line: [u8]) -> Bool {
     :invalid(kind) => fail @mistake("{kind.message()}")
   }
 
-  for name in @names[@columns.size..] {
-    column = @reader.names.find_where(heading => heading.trim() == name)
-      else fail BadInput { problem: "there's no column named {name}" }
-    if @reader.names[column + 1..].any(heading => heading.trim() == name) {
+  if @columns.is_empty() { @find_columns() }
+  true
+}
+
+fn Sheet.find_columns(edit self) {
+  headings = @reader.names.map(heading => heading.trim())
+  @names.append(@optional_names.filter(name => headings.has(name)))
+  for name in @names {
+    column = headings.find(name) else fail BadInput { problem: "there's no column named {name}" }
+    if headings[column + 1..].has(name) {
       fail BadInput { problem: "there are several columns named {name}" }
     }
 
     @columns.push(column)
   }
-
-  true
 }
 
-pub fn has_column(file: [u8], name: Str) -> Bool {
-  var sheet = Sheet([])
-  for line in file.split('\n') {
-    if sheet.add_line(line) { break }
-  }
-
-  sheet.reader.names.any(heading => heading.trim() == name)
-}
+// Whether a column is being read. For an optional one, that's only known from the first row on.
+pub fn Sheet.has_column(self, name: Str) -> Bool { @names.has(name) }
 
 // Here and below, `column` is a position in the names that were given to `new`.
 pub fn Sheet.cell(self, column: Size) -> [u8] { @reader.row[@columns[column]].trim() }

@@ -2,8 +2,8 @@
 import ./chart { Chart }
 import ./coverage { Coverage, Minute, Position }
 import ./edges { add_crossings, mark_at }
-import ./route { Route }
-import ./sheet { BadInput, Sheet }
+import ./route { Route, Waypoints }
+import ./sheet { BadInput }
 import ./weather { Weather, unknown_weather }
 
 // `arrivals` has the time at which the ship finishes each leg of the route.
@@ -23,20 +23,16 @@ pub fn Track.at_speed(take route: Route, departure: Minute, knots: F64) -> Track
 
 // Reads waypoints that each have a time.
 pub fn Track.parse(file: [u8]) -> Track {
-  var sheet = Sheet(["lat", "lon", "time"])
-  var waypoints = List<Position>(), arrivals = List<Minute>()
-  for line in file.split('\n') {
-    if not sheet.add_line(line) { continue }
-    arrival = sheet.minute(2)
-    if arrivals.last() is some(previous) and arrival <= previous {
-      fail sheet.mistake("each time must be later than the one before")
-    }
+  Waypoints { route, times } = Waypoints.parse(file, :required)
+  Track { route, arrivals: times }
+}
 
-    waypoints.push(sheet.position(0))
-    arrivals.push(arrival)
-  }
+// A track as its file gives it. One with no `time` column still needs a departure and a speed.
+pub type Proposal = timed(Track) | untimed(Route)
 
-  Track { route: Route.through(waypoints), arrivals }
+pub fn Proposal.parse(file: [u8]) -> Proposal {
+  Waypoints { route, times } = Waypoints.parse(file, :optional)
+  if times.is_empty() { :untimed(route) } else { :timed(Track { route, arrivals: times }) }
 }
 
 pub fn Track.departure(self) -> Minute { @arrivals[0] }

@@ -72,6 +72,15 @@ test "time can't run backward, or past the calendar" {
   expect Track.at_speed(Route.parse("lat,lon\n0,0\n0,2"), 0, 1e-300) fails BadInput { .. }
 }
 
+test "a track is timed just if it has a time column, which it can't have twice" {
+  expect Proposal.parse("eta,lat,lon\n1970-01-01T08:00Z,0,2") is :untimed(_)
+  expect Proposal.parse("lat,lon, time\n0,2,1970-01-01T08:00Z") is :timed(track)
+    and track.arrivals == [480]
+  expect Proposal.parse("time,lat,lon,time\n1970-01-01T08:00Z,0,2,") fails BadInput {
+    problem: "there are several columns named time",
+  }
+}
+
 test "a storm that's crossed between two minutes is reported, in either direction" {
   (from, to) = each(("0.5", "1.5"), ("1.5", "0.5"))
   track = Track.parse("time,lat,lon\n1970-01-01T12:00Z,0,{from}\n1970-01-01T12:01Z,0,{to}")
