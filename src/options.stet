@@ -51,6 +51,9 @@ pub fn PackOptions.form(self) -> Form {
   if @is_text { :text } else { :binary }
 }
 
+// When to leave and how fast to go, for a track that has no times of its own.
+pub data Sailing { departure: Minute, knots: Positive }
+
 pub data ShowOptions {
   depart: Time?,        // when to leave the first waypoint, for a track with no time column
   speed: Positive?,     // how fast to sail from there
@@ -59,6 +62,10 @@ pub data ShowOptions {
 
 pub ShowOptions is cli.Cli {
   depart as "--depart TIME", speed as "--speed KNOTS", interval as "--every HOURS"
+}
+
+pub fn ShowOptions.sailing(self) -> Sailing? {
+  Sailing { departure: (try @depart).minute, knots: try @speed }
 }
 
 pub data CompareOptions {
@@ -73,6 +80,11 @@ pub CompareOptions is cli.Cli {
   wave_limit as "--wave-limit METERS",
   depart as "--depart TIME",
   speeds as "--speed KNOTS"
+}
+
+pub fn CompareOptions.sailings(self) -> List<Sailing> {
+  depart = @depart else return []
+  @speeds.map(knots => Sailing { departure: depart.minute, knots })
 }
 
 pub type Files = List<cli.File> where it.size > 0

@@ -1,38 +1,61 @@
 // Reads the tracks that `show` and `compare` are given, and gives times to those that have none.
 import cli
 import io
-import ./options { Positive, Time }
+import ./options { Sailing }
 import ./sheet { BadInput }
 import ./track { Proposal, Track }
 
-// A track at one speed, or at its own times.
-pub data Passage { name: Text, knots: F64?, track: Track }
+pub type Pace = own_times | speed(knots: F64)
 
-pub fn read_passages(files: [cli.File], depart: Time?, speeds: [Positive]) -> List<Passage> {
+// A track at one pace. It's named for its file.
+pub data Passage { name: Text, pace: Pace, track: Track }
+
+const needless_sailing = BadInput {
+  problem: "the track has its own times, so --depart and --speed would do nothing",
+}
+
+// A track needs its own times or a sailing, and can't have both.
+pub fn read_track(file: cli.File, sailing: Sailing?) -> Track {
+  track_in(io.read(file.path()), sailing) catch BadInput(e) { fail e.in_file(file.text()) }
+}
+
+fn track_in(bytes: [u8], sailing: Sailing?) -> Track {
+  given = sailing else return Track.parse(bytes)
+  match take Proposal.parse(bytes) {
+    :timed(_) => fail needless_sailing
+    :untimed(route) => Track.at_speed(route, given.departure, given.knots)
+  }
+}
+
+// If there are sailings, at least one of the tracks has to need them.
+pub fn read_passages(files: [cli.File], sailings: [Sailing]) -> List<Passage> {
   var passages = List<Passage>()
   for file in files {
-    passages.append(read_track(file, depart, speeds) catch BadInput(e) {
-      fail e.in_file(file.text())
-    })
+    passages.append(passages_in(file, sailings) catch BadInput(e) { fail e.in_file(file.text()) })
   }
 
-  if depart is not none and passages.all(passage => passage.knots is none) {
-    problem = "the track has its own times, so --depart and --speed would do nothing"
-    fail BadInput { problem }.in_file(files[0].text())
+  if not sailings.is_empty() and passages.all(passage => passage.pace is :own_times) {
+    fail needless_sailing.in_file(files[0].text())
   }
 
   passages
 }
 
-// Returns one passage for a track that has its own times, or else one at each speed. The file is
-// read just once, since it may be a pipe.
-fn read_track(file: cli.File, depart: Time?, speeds: [Positive]) -> List<Passage> {
+// Returns one passage for a track that has its own times, or else one for each sailing.
+fn passages_in(file: cli.File, sailings: [Sailing]) -> List<Passage> {
   (name, bytes) = (file.text(), io.read(file.path()))
-  departure = depart else return [Passage { name, knots: none, track: Track.parse(bytes) }]
-  match take Proposal.parse(bytes) {
-    :timed(track) => [Passage { name, knots: none, track }]
-    :untimed(route) => speeds.map(knots => {
-      Passage { name, knots, track: Track.at_speed(route, departure.minute, knots) }
+  proposal: Proposal = if sailings.is_empty() {
+    :timed(Track.parse(bytes))
+  } else {
+    Proposal.parse(bytes)
+  }
+
+  match take proposal {
+    :timed(track) => [Passage { name, pace: :own_times, track }]
+    :untimed(route) => sailings.map(sailing => Passage {
+      name,
+      pace: :speed(sailing.knots),
+      track: Track.at_speed(route, sailing.departure, sailing.knots),
     })
   }
 }

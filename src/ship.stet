@@ -5,9 +5,9 @@ import ./chart { Chart }
 import ./coverage { Minute, Position, is_covered }
 import ./limits { Limits }
 import ./mail { decode_either }
-import ./options { CompareOptions, Positive, ShowOptions }
+import ./options { CompareOptions, ShowOptions }
 import ./outlook { Outlook }
-import ./passage { Passage, read_passages }
+import ./passage { Passage, read_passages, read_track }
 import ./sheet { BadInput }
 import ./tables {
   box_headings, box_line, extent_columns, outlook_headings, outlook_line, place_columns,
@@ -27,11 +27,10 @@ pub fn show(message: cli.File, track_file: cli.File, options: ShowOptions) {
   }
 
   chart = read_chart(message)
-  speeds: List<Positive> = if options.speed is some(knots) { [knots] } else { [] }
-  passages = read_passages([track_file], options.depart, speeds)
+  track = read_track(track_file, options.sailing())
   Console.print(coverage_text(chart.coverage))
   Console.print(reading_headings)
-  print_readings(chart, passages[0].track, 60 * options.interval)
+  print_readings(chart, track, 60 * options.interval)
 }
 
 fn print_readings(chart: Chart, track: Track, interval: Int) {
@@ -72,7 +71,7 @@ pub fn compare(message: cli.File, track_files: [cli.File], options: CompareOptio
   }
 
   chart = read_chart(message)
-  passages = read_passages(track_files, options.depart, options.speeds)
+  passages = read_passages(track_files, options.sailings())
   Console.print(coverage_text(chart.coverage))
   Console.print(outlook_headings)
   print_outlooks(chart, passages, Limits { knots: options.wind_limit, meters: options.wave_limit })

@@ -33,7 +33,11 @@ pub const outlook_headings = "verdict    speed  arrival            max wind  max
 pub fn outlook_line(passage: Passage, outlook: Outlook) -> Text {
   claim result.starts_with(outlook.verdict.name) and result.ends_with(passage.name)
 
-  speed = if passage.knots is some(knots) { "{knots.to_fixed(1)} kt" } else { "-" }
+  speed = match passage.pace {
+    :own_times => "-"
+    :speed(knots) => "{knots.to_fixed(1)} kt"
+  }
+
   clear_until = if outlook.clear_until is some(minute) { time_text(minute) } else { "-" }
   outlook.verdict.name.pad_end(7)
     + column(speed, 9)
