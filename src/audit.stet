@@ -14,8 +14,8 @@ pub spec fn never_understates(chart: Chart, grid: Grid) -> Bool {
   }
 }
 
-// In every cell, the chart shows at least what the forecast's own rows give.
-pub spec fn never_understates_rows(chart: Chart, forecast: Forecast, max_gap: Int) -> Bool {
+// In every cell, the chart shows at least what the forecast's own samples give.
+pub spec fn never_understates_samples(chart: Chart, forecast: Forecast, max_gap: Int) -> Bool {
   is_on_grid(chart.coverage, forecast) and every cell: Cell {
     if chart.coverage.extent().has(cell) {
       bounds_forecast(chart.weather_in(cell), forecast, chart.coverage, cell, max_gap)

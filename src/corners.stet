@@ -1,11 +1,11 @@
-// What a forecast's rows say about a cell. This is for claims: it's slow and plain, and shares no
-// code with grid.stet, which it judges.
+// What a forecast's samples say about a cell. This is for claims: it's slow and plain, and shares
+// no code with grid.stet, which it judges.
 import ./coverage { Axis, Cell, Coverage, full_circle, is_arc_of, is_part_of, is_stretch_of }
 import ./forecast { Forecast, Sample, is_on_line, is_on_meridian }
 import ./weather { Level, Weather, unknown, wave_decimeters }
 
-// Whether this weather is no lower than any row at the cell's corners, at the forecast times before
-// and after it, and is unknown if one of those is missing or they're too far apart.
+// Whether this weather is no lower than any sample at the cell's corners, at the forecast times
+// before and after it, and is unknown if one of those is missing or they're too far apart.
 pub spec fn bounds_forecast(
   weather: Weather,
   forecast: Forecast,
@@ -51,7 +51,7 @@ pub spec fn bounds_corners(
     and bounds_point(weather, samples, point_of(coverage, hour, row + 1, column + 1))
 }
 
-// Whether a row gives a wave height at one of a cell's corners, at the forecast time before or
+// Whether a sample gives a wave height at one of a cell's corners, at the forecast time before or
 // after it.
 pub spec fn has_waves(forecast: Forecast, coverage: Coverage, cell: Cell) -> Bool {
   any at in 1..forecast.hours.size { has_waves_in_step(forecast, coverage, cell, at) }
@@ -101,7 +101,7 @@ spec fn bounds_point(weather: Weather, samples: [Sample], point: Point) -> Bool 
   weather.wind >= wind_at(samples, point) and weather.wave >= wave_at(samples, point)
 }
 
-// The highest wind that any row gives for a point, or unknown if none gives one.
+// The highest wind that any sample gives for a point, or unknown if none gives one.
 pub spec fn wind_at(samples: [Sample], point: Point) -> Level {
   claim every sample in samples {
     if is_at(sample, point) and sample.weather.rounded().wind != unknown {
@@ -138,8 +138,8 @@ spec fn higher(a: Level, b: Level) -> Level {
   if a == unknown { b } else if b == unknown { a } else { max(a, b) }
 }
 
-// Whether a coverage is within a forecast's times and on its lines, so that no row falls inside a
-// cell, where it wouldn't be a corner.
+// Whether a coverage is within a forecast's times and on its lines, so that no sample falls inside
+// a cell, where it wouldn't be a corner.
 pub spec fn is_on_grid(coverage: Coverage, forecast: Forecast) -> Bool {
   forecast.coverage.hours.start <= coverage.hours.start
     and coverage.hours.end() <= forecast.coverage.hours.end()

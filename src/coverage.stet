@@ -23,6 +23,7 @@ pub data Axis { start: Edge, step: Count, cells: Count }
 
 pub data Coverage { hours: Axis, latitudes: Axis, longitudes: Axis }
 
+// A row is a band of latitude, and a column is a band of longitude.
 pub data Cell { time: Index, row: Index, column: Index }
 
 // The cells from `low` up to, but not including, `high`.

@@ -1,15 +1,16 @@
-// Reads a forecast's rows, and finds the grid that they lie on.
+// Reads a forecast's samples, and finds the grid that they lie on.
 import ./coverage { Axis, Coverage, full_circle }
 import ./layout
 import ./numbers { millionths_in }
 import ./sheet { BadInput, Sheet, is_place_in, parse_minute }
 import ./weather {
-  RowWeather, Weather, blank_row, land, nearest_compass_point, unknown, wave_decimeters, wave_level,
-  wind_knots, wind_tenths,
+  SampleWeather, Weather, blank_weather, land, nearest_compass_point, unknown, wave_decimeters,
+  wave_level, wind_knots, wind_tenths,
 }
 
-// The weather at one grid point. There may be tens of millions, so the fields are narrow.
-pub data Sample { hour: i32, latitude: i32, longitude: i32, weather: RowWeather }
+// What one line of a forecast gives: the weather at a grid point at one time. There may be tens of
+// millions, so the fields are narrow.
+pub data Sample { hour: i32, latitude: i32, longitude: i32, weather: SampleWeather }
 
 pub type Forecast {
   pub readonly samples: List<Sample>,
@@ -54,7 +55,7 @@ table Column | heading: Str {
   wave       | "wave_m"
 }
 
-// Reads the rows of one file.
+// Reads the samples of one file.
 pub unique type SampleReader { sheet: Sheet, last_time: List<u8>, last_hour: i32? }
   claim if @last_hour is some(hour) { is_hour_in(hour, @last_time) }
 
@@ -65,7 +66,7 @@ pub fn SampleReader.new() -> SampleReader {
 
 // Returns none for the header or a blank line.
 pub fn SampleReader.read(edit self, line: [u8]) -> Sample? {
-  // The sample has the row's time and place, and no less than its wind and waves.
+  // The sample has the line's time and place, and no less than its wind and waves.
   claim if succeeds and result is some(sample) {
     is_hour_in(sample.hour, @sheet.cell(Int(Column.time)))
       and is_place_in(
@@ -108,7 +109,7 @@ spec fn is_blank(text: [u8]) -> Bool {
   text.size == 0 or text == "NA".bytes or text.equals_no_case_ascii("nan")
 }
 
-// Most rows have the same time as the one before, so it isn't parsed again.
+// Most lines have the same time as the one before, so it isn't parsed again.
 fn SampleReader.hour(edit self) -> i32 {
   claim if succeeds { is_hour_in(result, @sheet.cell(Int(Column.time))) }
 
@@ -122,7 +123,7 @@ fn SampleReader.hour(edit self) -> i32 {
   i32(minute / 60)
 }
 
-fn weather_in(sheet: Sheet) -> RowWeather {
+fn weather_in(sheet: Sheet) -> SampleWeather {
   claim if succeeds {
     bounds_wind_in(result.rounded(), sheet.cell(Int(Column.wind)))
   }
@@ -139,8 +140,8 @@ fn weather_in(sheet: Sheet) -> RowWeather {
     wave_level(sheet.millionths(Int(Column.wave), 0, 40))
   }
 
-  if sheet.is_missing(Int(Column.wind)) { return RowWeather { ..blank_row, wave } }
-  RowWeather {
+  if sheet.is_missing(Int(Column.wind)) { return SampleWeather { ..blank_weather, wave } }
+  SampleWeather {
     tenths: wind_tenths(sheet.millionths(Int(Column.wind), 0, 300)),
     wave,
     from: nearest_compass_point(sheet.millionths(Int(Column.from), 0, 360)),

@@ -1,14 +1,14 @@
 import random
 import ./coverage { degree }
 
-fn read_row(row: Str) -> Sample? {
+fn read_sample(line: Str) -> Sample? {
   var reader = SampleReader.new()
   _ = reader.read("time,lat,lon,wind_kt,wind_from,wave_m")
-  reader.read(row)
+  reader.read(line)
 }
 
 fn weather_of(cells: Str) -> Weather? {
-  read_row("1970-01-01T03:00Z,0,0,{cells}")?.weather.rounded()
+  read_sample("1970-01-01T03:00Z,0,0,{cells}")?.weather.rounded()
 }
 
 fn coverage_of(hours: [i32], latitudes: [i32], longitudes: [i32]) -> Coverage {
@@ -17,7 +17,7 @@ fn coverage_of(hours: [i32], latitudes: [i32], longitudes: [i32]) -> Coverage {
     for latitude in latitudes {
       for east in longitudes {
         longitude = i32((Int(east) * degree).floor_mod(full_circle))
-        samples.push(Sample { hour, latitude, longitude, weather: blank_row })
+        samples.push(Sample { hour, latitude, longitude, weather: blank_weather })
       }
     }
   }
@@ -25,9 +25,9 @@ fn coverage_of(hours: [i32], latitudes: [i32], longitudes: [i32]) -> Coverage {
   Forecast.of(samples).coverage
 }
 
-test "a row's wind and waves are rounded up" {
-  weather = RowWeather { tenths: 341, wave: 21, from: 12 }
-  expect read_row("1970-01-02T03:00Z,1,2,34.1,268,4.01")
+test "a sample's wind and waves are rounded up" {
+  weather = SampleWeather { tenths: 341, wave: 21, from: 12 }
+  expect read_sample("1970-01-02T03:00Z,1,2,34.1,268,4.01")
     == Sample { hour: 27, latitude: 3600, longitude: 7200, weather }
 }
 
@@ -42,10 +42,10 @@ test "a code for missing data is refused, and so is a time off the hour" {
   expect weather_of(
     each("-999,0,1", "9999,0,1", "10,0,-1", "10,0,9.999e20", "10,,1")
   ) fails BadInput { .. }
-  expect read_row(each("1970-01-01T03:30Z,0,0,1,1,1", ",0,0,1,1,1")) fails BadInput { .. }
+  expect read_sample(each("1970-01-01T03:30Z,0,0,1,1,1", ",0,0,1,1,1")) fails BadInput { .. }
 }
 
-test "the grid is found from rows in any order, with uneven times" {
+test "the grid is found from samples in any order, with uneven times" {
   expect coverage_of([12, 0, 3, 6], [900, -900, 0], [-175, 175, 180]) == Coverage {
     hours: Axis { start: 0, step: 3, cells: 4 },
     latitudes: Axis { start: -900, step: 900, cells: 2 },
@@ -85,7 +85,7 @@ test "any evenly spaced grid is found, wherever it starts and however far around
 
   hours = Axis { start: rng.below(1000), step: 1 + rng.below(6), cells: 1 + rng.below(2) }
 
-  // A meridian may have no rows, as if it were all land.
+  // A meridian may have no samples, as if it were all land.
   skipped = if longitudes.cells > 4 and rng.below(2) == 0 {
     2 + rng.below(longitudes.cells - 3)
   } else {
@@ -100,7 +100,7 @@ test "any evenly spaced grid is found, wherever it starts and however far around
           hour: i32(hours.edge(time)),
           latitude: i32(latitudes.edge(row)),
           longitude: i32(longitudes.edge(column) % full_circle),
-          weather: blank_row,
+          weather: blank_weather,
         })
       }
     }
@@ -112,7 +112,7 @@ test "any evenly spaced grid is found, wherever it starts and however far around
   if room == step and skipped < 0 {
     expect found.longitudes == Axis { start: longitudes.start % step, step, cells: most + 1 }
   } else if skipped >= 0 and (room == step or room == 2 * step) {
-    // It may as well begin after the meridian that has no rows.
+    // It may as well begin after the meridian that has no samples.
     expect found.longitudes.step == step and found.longitudes.cells == most - 1
   } else {
     expect found.longitudes == longitudes
@@ -125,7 +125,7 @@ fn read_grid(step: Int) -> Coverage {
   _ = reader.read("time,lat,lon,wind_kt,wind_from,wave_m")
   for at in 0..2 * 30 * 30 {
     place = "{at / 30 % 30 * step}e-6,{at % 30 * step}e-6"
-    sample = reader.read("1970-01-01T0{at / 900}:00Z,{place},20,270,2") else panic("it's a row")
+    sample = reader.read("1970-01-01T0{at / 900}:00Z,{place},20,270,2") else panic("it's a sample")
     samples.push(sample)
   }
 
@@ -148,15 +148,15 @@ test "an even grid is read if its step is whole seconds of arc, and is told so i
   }
 }
 
-test "rows that make no cells, or no even grid, are refused" {
+test "samples that make no cells, or no even grid, are refused" {
   expect coverage_of([0], [0, 900], [0, 1]) fails BadInput { .. }
   expect coverage_of([0, 3], [0, 900, 1801], [0, 1]) fails BadInput { .. }
 }
 
-test "columns are found by name, and each row has its own time" {
+test "columns are found by name, and each sample has its own time" {
   var reader = SampleReader.new()
   _ = reader.read("wave_m,lon,gust_kt,wind_from,lat,wind_kt,time")
-  weather = RowWeather { tenths: 341, wave: 21, from: 12 }
+  weather = SampleWeather { tenths: 341, wave: 21, from: 12 }
   for hour in [i32(3), 3, 6, 3] {
     expect reader.read("4.01,2,50,268,1,34.1,1970-01-01T0{hour}:00Z")
       == Sample { hour, latitude: 3600, longitude: 7200, weather }

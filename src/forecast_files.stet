@@ -6,10 +6,10 @@ import ./forecast { Forecast, Sample, SampleReader }
 import ./sheet { BadInput }
 
 pub fn read_forecast(files: [cli.File]) -> Forecast {
-  // No row that's read is left out.
+  // No sample that's read is left out.
   claim if succeeds {
-    every SampleReader.read(_, _) returned row {
-      if row is some(sample) { result.samples.has(sample) }
+    every SampleReader.read(_, _) returned parsed {
+      if parsed is some(sample) { result.samples.has(sample) }
     }
   }
 
@@ -41,8 +41,8 @@ fn add_samples(edit samples: List<Sample>, file: cli.File) {
 
   claim every earlier in old samples { samples.has(earlier) }
   claim if succeeds {
-    every SampleReader.read(_, _) returned row {
-      if row is some(sample) { samples.has(sample) }
+    every SampleReader.read(_, _) returned parsed {
+      if parsed is some(sample) { samples.has(sample) }
     }
   }
 

@@ -7,7 +7,7 @@ import ./corners {
 import ./coverage { Axis, Cell, Coverage, Index, full_circle }
 import ./forecast { Forecast, Sample, is_on_line, is_on_meridian, is_rising }
 import ./layout
-import ./weather { RowWeather, Weather, blank_row, unknown, unknown_tenths, unknown_weather }
+import ./weather { SampleWeather, Weather, blank_weather, unknown, unknown_tenths, unknown_weather }
 
 // `cells` is in the order of `layout.offset_of`.
 pub data Grid { coverage: Coverage, cells: List<Weather> }
@@ -108,7 +108,7 @@ spec fn place_on_map(coverage: Coverage, cell: Cell) -> Int {
 }
 
 // The weather at each of a coverage's grid points at one time, by row and then column.
-type Layer = List<List<RowWeather>>
+type Layer = List<List<SampleWeather>>
 
 spec fn has_every_point(layer: Layer, coverage: Coverage) -> Bool {
   layer.size == coverage.latitudes.cells + 1
@@ -141,7 +141,7 @@ fn point_layers(samples: [Sample], coverage: Coverage, hours: [Int]) -> List<Lay
   claim every at in 0..hours.size { is_layer_of(result[at], samples, coverage, hours[at]) }
 
   Coverage { latitudes, longitudes, .. } = coverage
-  empty = List.filled(latitudes.cells + 1, List.filled(longitudes.cells + 1, blank_row))
+  empty = List.filled(latitudes.cells + 1, List.filled(longitudes.cells + 1, blank_weather))
   var layers = List.filled(hours.size, empty)
   for done, sample in samples {
     invariant every at in 0..hours.size {
@@ -224,8 +224,8 @@ inline fn add_sample(edit layer: Layer, sample: Sample, coverage: Coverage) {
   }
 }
 
-// Where several rows give one point, the highest number counts, and a blank adds nothing.
-fn merged(a: RowWeather, b: RowWeather) -> RowWeather {
+// Where several samples give one point, the highest number counts, and a blank adds nothing.
+fn merged(a: SampleWeather, b: SampleWeather) -> SampleWeather {
   windier = if b.tenths == unknown_tenths {
     a
   } else if a.tenths == unknown_tenths {
@@ -235,11 +235,11 @@ fn merged(a: RowWeather, b: RowWeather) -> RowWeather {
   }
 
   rougher = if a.wave == unknown or (b.wave != unknown and b.wave > a.wave) { b } else { a }
-  RowWeather { ..windier, wave: rougher.wave }
+  SampleWeather { ..windier, wave: rougher.wave }
 }
 
-// Two rows for one point give it the same weather, whichever comes first.
-pub proof fn rows_merge_in_any_order(point: RowWeather, a: RowWeather, b: RowWeather) {
+// Two samples for one point give it the same weather, whichever comes first.
+pub proof fn samples_merge_in_any_order(point: SampleWeather, a: SampleWeather, b: SampleWeather) {
   claim merged(merged(point, a), b) == merged(merged(point, b), a)
 }
 
@@ -342,7 +342,7 @@ fn row_between(before: Layer, after: Layer, row: Size, coverage: Coverage) -> Li
 }
 
 // Returns the worst of a point and the one north of it, at both times.
-fn worst_on_edge(before: Layer, after: Layer, row: Size, column: Size) -> RowWeather {
+fn worst_on_edge(before: Layer, after: Layer, row: Size, column: Size) -> SampleWeather {
   before[row][column]
     .worst(before[row + 1][column])
     .worst(after[row][column].worst(after[row + 1][column]))

@@ -5,9 +5,9 @@ import ./weather { land }
 const calm = Weather { wind: 1, wave: 1, from: 0 }
 const gale = Weather { wind: 20, wave: 30, from: 12 }
 
-fn row_of(weather: Weather) -> RowWeather {
+fn sampled(weather: Weather) -> SampleWeather {
   tenths = if weather.wind == unknown { unknown_tenths } else { 20 * u16(weather.wind) }
-  RowWeather { tenths, wave: weather.wave, from: weather.from }
+  SampleWeather { tenths, wave: weather.wave, from: weather.from }
 }
 
 // Latitudes 0°, 1° and 2°, and longitudes every 90°. It's calm except at one point.
@@ -16,7 +16,7 @@ fn samples_with(hours: [i32], odd_point: (i32, Int, Int), odd: Weather) -> List<
   for hour in hours {
     for north in 0..3 {
       for east in 0..360 by 90 {
-        weather = row_of(if (hour, north, east) == odd_point { odd } else { calm })
+        weather = sampled(if (hour, north, east) == odd_point { odd } else { calm })
         latitude = i32(north * degree)
         samples.push(Sample { hour, latitude, longitude: i32(east * degree), weather })
       }
@@ -43,7 +43,7 @@ test "a point raises the eight cells around it, even across the seam of a global
 
 test "a missing point makes the cells around it unknown" {
   var samples = samples_with([0, 3], (0, 0, 90), gale)
-  samples.retain(sample => sample.weather != row_of(gale))
+  samples.retain(sample => sample.weather != sampled(gale))
   expect whole_grid(samples).offsets_of(unknown_weather) == [0, 1]
 }
 
@@ -69,19 +69,19 @@ test "a part of the forecast may begin and end inside a longer step" {
   expect Grid.of(forecast, part, 6).cells == [gale, gale, calm]
 }
 
-test "of two rows for one point, the higher number counts, and a blank doesn't" {
+test "of two samples for one point, the higher number counts, and a blank doesn't" {
   wind_only = Weather { ..gale, wave: unknown }
   wave_only = Weather { ..unknown_weather, wave: gale.wave }
   (a, b) = each((wind_only, wave_only), (gale, calm), (gale, unknown_weather))
-  expect merged(row_of(a), row_of(b)) == row_of(gale)
-  expect merged(row_of(b), row_of(a)) == row_of(gale)
+  expect merged(sampled(a), sampled(b)) == sampled(gale)
+  expect merged(sampled(b), sampled(a)) == sampled(gale)
 }
 
-// The highest level among some rows, or unknown if they're all blank or there are none.
+// The highest level among some samples, or unknown if they're all blank or there are none.
 fn highest(levels: [u8]) -> u8 { levels.filter(level => level != unknown).max() else unknown }
 
 // The claims say that a cell is no lower than its corners. This says that it's no higher either.
-test "a cell is exactly the worst of its corners, among repeated, blank and missing rows" (
+test "a cell is exactly the worst of its corners, among repeated, blank and missing samples" (
   seed: u32,
 ) {
   var rng = random.new(seed), samples = List<Sample>()
@@ -90,7 +90,7 @@ test "a cell is exactly the worst of its corners, among repeated, blank and miss
     for _ in 0..if rng.below(40) == 0 { 0 } else { 1 + rng.below(2) } {
       wind = [unknown].get(rng.below(30)) else u8(rng.below(100))
       wave = [unknown, land, land].get(rng.below(30)) else u8(rng.below(100))
-      samples.push(Sample { ..sample, weather: row_of(Weather { wind, wave, from: 0 }) })
+      samples.push(Sample { ..sample, weather: sampled(Weather { wind, wave, from: 0 }) })
     }
   }
 
@@ -114,13 +114,13 @@ test "a cell is exactly the worst of its corners, among repeated, blank and miss
       for corner in 0..8 {
         latitude = part.latitudes.start + corner / 2 % 2 * degree
         longitude = (part.longitudes.start + (column + corner % 2) * 90 * degree) % full_circle
-        rows = samples.filter(
-          row => row.hour == around[corner / 4]
-            and row.latitude == latitude
-            and row.longitude == longitude
+        at_corner = samples.filter(
+          sample => sample.hour == around[corner / 4]
+            and sample.latitude == latitude
+            and sample.longitude == longitude
         )
-        wind = max(wind, highest(rows.map(row => row.weather.rounded().wind)))
-        wave = max(wave, highest(rows.map(row => row.weather.wave)))
+        wind = max(wind, highest(at_corner.map(sample => sample.weather.rounded().wind)))
+        wave = max(wave, highest(at_corner.map(sample => sample.weather.wave)))
       }
 
       expected = if start < 6 { Weather { wind, wave, from: 0 } } else { unknown_weather }

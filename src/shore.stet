@@ -1,7 +1,7 @@
 // The shore's half: the `pack` command.
 import cli
 import io
-import ./audit { invents_no_waves, never_understates_rows }
+import ./audit { invents_no_waves, never_understates_samples }
 import ./chart { Chart }
 import ./corners
 import ./coverage { Cell, is_part_of }
@@ -30,16 +30,16 @@ pub fn pack(files: Files, options: PackOptions) {
     }
   }
 
-  // Once it's unpacked, it's nowhere lower than the rows that were read, nor known where they
+  // Once it's unpacked, it's nowhere lower than the samples that were read, nor known where they
   // aren't.
   claim before io.save(_, saved) {
     any read_forecast(read) returned forecast {
       chart = decode(message_in(saved, options.is_text))
-      read == files and never_understates_rows(chart, forecast, options.max_gap)
+      read == files and never_understates_samples(chart, forecast, options.max_gap)
     }
   }
 
-  // Along each route that was read, it has a wave height only where the rows have one.
+  // Along each route that was read, it has a wave height only where the samples have one.
   claim before io.save(_, saved) {
     any read_routes(read) returned routes {
       read == options.routes and any read_forecast(_) returned forecast {
@@ -144,7 +144,7 @@ fn make_message(
   }
 
   claim if succeeds {
-    never_understates_rows(decode(result.1), forecast, options.max_gap)
+    never_understates_samples(decode(result.1), forecast, options.max_gap)
   }
 
   claim if succeeds {

@@ -94,21 +94,21 @@ fn level_of_tenths(tenths: Tenths) -> Level {
   if tenths == unknown_tenths { unknown } else { wind_level(Int(tenths) * 100_000) }
 }
 
-// The weather of a forecast's rows, until they've been combined into a cell. Levels are too coarse
-// to tell which row has the strongest wind.
-pub data RowWeather { tenths: Tenths, wave: Level, from: CompassPoint }
+// The weather of a forecast's samples, until they've been combined into a cell. Levels are too
+// coarse to tell which sample has the strongest wind.
+pub data SampleWeather { tenths: Tenths, wave: Level, from: CompassPoint }
 
-pub const blank_row = RowWeather { tenths: unknown_tenths, wave: unknown, from: 0 }
+pub const blank_weather = SampleWeather { tenths: unknown_tenths, wave: unknown, from: 0 }
 
-pub fn RowWeather.rounded(self) -> Weather {
+pub fn SampleWeather.rounded(self) -> Weather {
   Weather { wind: level_of_tenths(@tenths), wave: @wave, from: @from }
 }
 
 // Returns the stronger wind, with its direction, and the higher waves. Of equal winds, it takes the
 // first clockwise from north.
-pub fn RowWeather.worst(self, other: RowWeather) -> RowWeather {
+pub fn SampleWeather.worst(self, other: SampleWeather) -> SampleWeather {
   claim result.rounded().bounds(@rounded()) and result.rounded().bounds(other.rounded())
 
   windier = if (other.tenths, @from) > (@tenths, other.from) { other } else { self }
-  RowWeather { ..windier, wave: max(@wave, other.wave) }
+  SampleWeather { ..windier, wave: max(@wave, other.wave) }
 }

@@ -22,8 +22,8 @@ test "a direction goes to the nearest point of the compass" {
 }
 
 test "the worst weather has the direction of the stronger wind" {
-  gale = RowWeather { tenths: 400, wave: 5, from: 12 }
-  swell = RowWeather { tenths: 60, wave: 30, from: 4 }
-  expect gale.worst(swell) == RowWeather { tenths: 400, wave: 30, from: 12 }
+  gale = SampleWeather { tenths: 400, wave: 5, from: 12 }
+  swell = SampleWeather { tenths: 60, wave: 30, from: 4 }
+  expect gale.worst(swell) == SampleWeather { tenths: 400, wave: 30, from: 12 }
   expect swell.worst(gale) == gale.worst(swell)
 }

@@ -210,16 +210,16 @@ test "of two overlapping files, the stronger wind gives the direction, whichever
   })
 }
 
-// A forecast's row, with its wind in hundredths of a knot, or none for a blank.
-data Row { hour: Int, north: Int, east: Int, hundredths: Int?, degrees: Int, waves: Text }
+// A forecast's line, with its wind in hundredths of a knot, or none for a blank.
+data Line { hour: Int, north: Int, east: Int, hundredths: Int?, degrees: Int, waves: Text }
 
-// Returns one to three rows for each point of 2 by 2 by 3 cells. Their winds are nearly equal.
-fn draw_rows(edit rng: random.Rng) -> List<Row> {
+// Returns one to three lines for each point of 2 by 2 by 3 cells. Their winds are nearly equal.
+fn draw_lines(edit rng: random.Rng) -> List<Line> {
   (least, spread) = ([1, 3790, 29_700][rng.below(3)], [1, 25, 301][rng.below(3)])
-  var rows = List<Row>()
+  var lines = List<Line>()
   for point in 0..36 {
     for repeat in 0..1 + rng.below(3) {
-      rows.push(Row {
+      lines.push(Line {
         hour: 3 * (point / 12),
         north: point / 4 % 3,
         east: point % 4,
@@ -230,18 +230,20 @@ fn draw_rows(edit rng: random.Rng) -> List<Row> {
     }
   }
 
-  rows
+  lines
 }
 
-// Shuffles the rows into one to three files, and returns their message.
-fn pack_shuffled(edit rng: random.Rng, edit rows: List<Row>, max_bytes: Int) -> List<u8> {
-  rng.shuffle(edit rows)
+// Shuffles the lines into one to three files, and returns their message.
+fn pack_shuffled(edit rng: random.Rng, edit lines: List<Line>, max_bytes: Int) -> List<u8> {
+  rng.shuffle(edit lines)
   var files = List<Text>()
-  for part in rows.chunks(rows.size.ceil_div(1 + rng.below(3))) {
+  for part in lines.chunks(lines.size.ceil_div(1 + rng.below(3))) {
     var text: Text = forecast_header
-    for row in part {
-      knots = if row.hundredths is some(speed) { "{speed}e-2" } else { "" }
-      text.add(forecast_line(row.hour, row.north, row.east, "{knots},{row.degrees},{row.waves}"))
+    for line in part {
+      knots = if line.hundredths is some(speed) { "{speed}e-2" } else { "" }
+      text.add(
+        forecast_line(line.hour, line.north, line.east, "{knots},{line.degrees},{line.waves}")
+      )
     }
 
     write_file("{files.size}.csv", text)
@@ -254,23 +256,23 @@ fn pack_shuffled(edit rng: random.Rng, edit rows: List<Row>, max_bytes: Int) -> 
   read_file_bytes("message") else panic("it was just packed")
 }
 
-test "with room for every cell, each has the direction of the strongest row at its corners" (
+test "with room for every cell, each has the direction of the strongest sample at its corners" (
   seed: u32,
 ) with scenarios {
   with_tool(() => {
-    var rng = random.new(seed), rows = draw_rows(edit rng)
-    chart = decode(pack_shuffled(edit rng, edit rows, 340))
+    var rng = random.new(seed), lines = draw_lines(edit rng)
+    chart = decode(pack_shuffled(edit rng, edit lines, 340))
     for at in 0..12 {
       cell = Cell { time: at / 6, row: at / 3 % 2, column: at % 3 }
-      corners = rows.filter(
-        row => row.hour / 3 - cell.time is 0 | 1
-          and row.north - cell.row is 0 | 1
-          and row.east - cell.column is 0 | 1
+      corners = lines.filter(
+        line => line.hour / 3 - cell.time is 0 | 1
+          and line.north - cell.row is 0 | 1
+          and line.east - cell.column is 0 | 1
       )
 
       // These sort by tenths of a knot, highest first, and then clockwise from north.
-      winds = corners.filter_map(row => {
-        (-(try row.hundredths).ceil_div(10), (4 * row.degrees + 45) / 90 % 16)
+      winds = corners.filter_map(line => {
+        (-(try line.hundredths).ceil_div(10), (4 * line.degrees + 45) / 90 % 16)
       })
 
       expect winds.sorted()[0].1 == chart.weather_in(cell).from
@@ -278,11 +280,11 @@ test "with room for every cell, each has the direction of the strongest row at i
   })
 }
 
-test "reordering a forecast's rows or files never changes the message" (seed: u32) with scenarios {
+test "reordering a forecast's lines or files never changes the message" (seed: u32) with scenarios {
   with_tool(() => {
-    var rng = random.new(seed), rows = draw_rows(edit rng)
+    var rng = random.new(seed), lines = draw_lines(edit rng)
     max_bytes = 22 + rng.below(30)
-    first = pack_shuffled(edit rng, edit rows, max_bytes)
-    expect pack_shuffled(edit rng, edit rows, max_bytes) == first
+    first = pack_shuffled(edit rng, edit lines, max_bytes)
+    expect pack_shuffled(edit rng, edit lines, max_bytes) == first
   })
 }
