@@ -1,7 +1,8 @@
 // What a forecast's samples say about a cell. This is for claims: it's slow and plain, and shares
 // no code with grid.stet, which it judges.
 import ./coverage { Axis, Cell, Coverage, full_circle, is_arc_of, is_part_of, is_stretch_of }
-import ./forecast { Forecast, Sample, is_on_line, is_on_meridian }
+import ./forecast { Forecast, is_on_line, is_on_meridian }
+import ./sample { Sample }
 import ./weather { Level, Weather, unknown, wave_decimeters }
 
 // Whether this weather is no lower than any sample at the cell's corners, at the forecast times

@@ -2,15 +2,11 @@
 import ./coverage { Axis, Coverage, full_circle }
 import ./layout
 import ./numbers { millionths_in }
+import ./sample { Sample, SampleWeather, blank_weather, wind_deciknots }
 import ./sheet { BadInput, Sheet, is_place_in, parse_minute }
 import ./weather {
-  SampleWeather, Weather, blank_weather, land, nearest_compass_point, unknown, wave_decimeters,
-  wave_level, wind_knots, wind_tenths,
+  Weather, land, nearest_compass_point, unknown, wave_decimeters, wave_level, wind_knots,
 }
-
-// What one line of a forecast gives: the weather at a grid point at one time. There may be tens of
-// millions, so the fields are narrow.
-pub data Sample { hour: i32, latitude: i32, longitude: i32, weather: SampleWeather }
 
 pub type Forecast {
   pub readonly samples: List<Sample>,
@@ -102,7 +98,7 @@ spec fn bounds_wind_in(weather: Weather, text: [u8]) -> Bool {
 spec fn bounds_waves_in(weather: Weather, text: [u8]) -> Bool {
   if is_blank(text) { return weather.wave == unknown }
   if text == "land".bytes { return weather.wave == land }
-  wave_decimeters(weather.wave) is some(tenths) and tenths * 100_000 >= millionths_in(text)
+  wave_decimeters(weather.wave) is some(decimeters) and decimeters * 100_000 >= millionths_in(text)
 }
 
 spec fn is_blank(text: [u8]) -> Bool {
@@ -142,7 +138,7 @@ fn weather_in(sheet: Sheet) -> SampleWeather {
 
   if sheet.is_missing(Int(Column.wind)) { return SampleWeather { ..blank_weather, wave } }
   SampleWeather {
-    tenths: wind_tenths(sheet.millionths(Int(Column.wind), 0, 300)),
+    deciknots: wind_deciknots(sheet.millionths(Int(Column.wind), 0, 300)),
     wave,
     from: nearest_compass_point(sheet.millionths(Int(Column.from), 0, 360)),
   }

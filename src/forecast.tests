@@ -26,7 +26,7 @@ fn coverage_of(hours: [i32], latitudes: [i32], longitudes: [i32]) -> Coverage {
 }
 
 test "a sample's wind and waves are rounded up" {
-  weather = SampleWeather { tenths: 341, wave: 21, from: 12 }
+  weather = SampleWeather { deciknots: 341, wave: 21, from: 12 }
   expect read_sample("1970-01-02T03:00Z,1,2,34.1,268,4.01")
     == Sample { hour: 27, latitude: 3600, longitude: 7200, weather }
 }
@@ -156,7 +156,7 @@ test "samples that make no cells, or no even grid, are refused" {
 test "columns are found by name, and each sample has its own time" {
   var reader = SampleReader.new()
   _ = reader.read("wave_m,lon,gust_kt,wind_from,lat,wind_kt,time")
-  weather = SampleWeather { tenths: 341, wave: 21, from: 12 }
+  weather = SampleWeather { deciknots: 341, wave: 21, from: 12 }
   for hour in [i32(3), 3, 6, 3] {
     expect reader.read("4.01,2,50,268,1,34.1,1970-01-01T0{hour}:00Z")
       == Sample { hour, latitude: 3600, longitude: 7200, weather }

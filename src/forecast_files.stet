@@ -2,7 +2,8 @@
 import cli
 import io
 import system
-import ./forecast { Forecast, Sample, SampleReader }
+import ./forecast { Forecast, SampleReader }
+import ./sample { Sample }
 import ./sheet { BadInput }
 
 pub fn read_forecast(files: [cli.File]) -> Forecast {

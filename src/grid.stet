@@ -5,9 +5,10 @@ import ./corners {
   is_at, is_on_grid, point_of, wave_at, wind_at,
 }
 import ./coverage { Axis, Cell, Coverage, Index, full_circle }
-import ./forecast { Forecast, Sample, is_on_line, is_on_meridian, is_rising }
+import ./forecast { Forecast, is_on_line, is_on_meridian, is_rising }
 import ./layout
-import ./weather { SampleWeather, Weather, blank_weather, unknown, unknown_tenths, unknown_weather }
+import ./sample { Sample, SampleWeather, blank_weather, unknown_deciknots }
+import ./weather { Weather, unknown, unknown_weather }
 
 // `cells` is in the order of `layout.offset_of`.
 pub data Grid { coverage: Coverage, cells: List<Weather> }
@@ -226,9 +227,9 @@ inline fn add_sample(edit layer: Layer, sample: Sample, coverage: Coverage) {
 
 // Where several samples give one point, the highest number counts, and a blank adds nothing.
 fn merged(a: SampleWeather, b: SampleWeather) -> SampleWeather {
-  windier = if b.tenths == unknown_tenths {
+  windier = if b.deciknots == unknown_deciknots {
     a
-  } else if a.tenths == unknown_tenths {
+  } else if a.deciknots == unknown_deciknots {
     b
   } else {
     a.worst(b)

@@ -6,8 +6,8 @@ const calm = Weather { wind: 1, wave: 1, from: 0 }
 const gale = Weather { wind: 20, wave: 30, from: 12 }
 
 fn sampled(weather: Weather) -> SampleWeather {
-  tenths = if weather.wind == unknown { unknown_tenths } else { 20 * u16(weather.wind) }
-  SampleWeather { tenths, wave: weather.wave, from: weather.from }
+  deciknots = if weather.wind == unknown { unknown_deciknots } else { 20 * u16(weather.wind) }
+  SampleWeather { deciknots, wave: weather.wave, from: weather.from }
 }
 
 // Latitudes 0°, 1° and 2°, and longitudes every 90°. It's calm except at one point.

@@ -8,7 +8,7 @@ pub data Limits { knots: F64, meters: F64 }
 // Dividing a bound by ten gives the same float as reading it from text, so 4.6 m is within 4.6.
 pub fn Limits.is_over(self, weather: Weather) -> Bool {
   (wind_knots(weather.wind) is some(knots) and F64(knots) > @knots)
-    or (wave_decimeters(weather.wave) is some(tenths) and F64(tenths) / 10.0 > @meters)
+    or (wave_decimeters(weather.wave) is some(decimeters) and F64(decimeters) / 10.0 > @meters)
 }
 
 // Weather can be both over and unknown, as a gale in a strait is.

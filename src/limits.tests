@@ -6,10 +6,11 @@ fn limits_of(knots: Str, meters: Str) -> Limits {
 }
 
 test "every wave bound is within a limit that's written the same, and over one just below" {
-  tenths = 2 * each(1..=254)
-  weather = Weather { wind: 0, wave: u8(tenths / 2), from: 0 }
-  expect limits_of("0", "{tenths / 10}.{tenths % 10}").is_clear(weather)
-  expect limits_of("0", "{(tenths - 1) / 10}.{(tenths - 1) % 10}99999999999").is_over(weather)
+  decimeters = 2 * each(1..=254)
+  weather = Weather { wind: 0, wave: u8(decimeters / 2), from: 0 }
+  expect limits_of("0", "{decimeters / 10}.{decimeters % 10}").is_clear(weather)
+  expect limits_of("0", "{(decimeters - 1) / 10}.{(decimeters - 1) % 10}99999999999")
+    .is_over(weather)
 }
 
 test "so is every wind bound" {

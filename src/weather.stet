@@ -35,7 +35,8 @@ pub fn wind_level(speed: MicroKnots) -> Level {
 
 pub fn wave_level(height: MicroMeters) -> Level {
   // The bound is never below the height, and is at most 0.2 m above it.
-  claim wave_decimeters(result) is some(tenths) and height <= tenths * 100_000 <= height + 200_000
+  claim wave_decimeters(result) is some(decimeters)
+    and height <= decimeters * 100_000 <= height + 200_000
 
   // A flat sea gets the first level, since level 0 is land.
   u8(max(height.ceil_div(decimeters_per_level * 100_000), 1))
@@ -73,42 +74,7 @@ pub proof fn a_bound_never_understates(bound: Weather, actual: Weather) {
   }
 
   claim if wave_decimeters(bound.wave) is some(shown) {
-    actual.wave == land or (wave_decimeters(actual.wave) is some(tenths) and shown >= tenths)
+    actual.wave == land
+      or (wave_decimeters(actual.wave) is some(decimeters) and shown >= decimeters)
   }
-}
-
-// A wind speed in tenths of a knot. As with levels, unknown is the highest.
-pub type Tenths = u16 where it <= 3000 or it == unknown_tenths
-pub const unknown_tenths: u16 = 65_535
-
-pub fn wind_tenths(speed: MicroKnots) -> Tenths {
-  claim speed <= result * 100_000 < speed + 100_000
-
-  // Rounding to tenths on the way doesn't change a speed's level.
-  claim level_of_tenths(result) == wind_level(speed)
-
-  u16(speed.ceil_div(100_000))
-}
-
-fn level_of_tenths(tenths: Tenths) -> Level {
-  if tenths == unknown_tenths { unknown } else { wind_level(Int(tenths) * 100_000) }
-}
-
-// The weather of a forecast's samples, until they've been combined into a cell. Levels are too
-// coarse to tell which sample has the strongest wind.
-pub data SampleWeather { tenths: Tenths, wave: Level, from: CompassPoint }
-
-pub const blank_weather = SampleWeather { tenths: unknown_tenths, wave: unknown, from: 0 }
-
-pub fn SampleWeather.rounded(self) -> Weather {
-  Weather { wind: level_of_tenths(@tenths), wave: @wave, from: @from }
-}
-
-// Returns the stronger wind, with its direction, and the higher waves. Of equal winds, it takes the
-// first clockwise from north.
-pub fn SampleWeather.worst(self, other: SampleWeather) -> SampleWeather {
-  claim result.rounded().bounds(@rounded()) and result.rounded().bounds(other.rounded())
-
-  windier = if (other.tenths, @from) > (@tenths, other.from) { other } else { self }
-  SampleWeather { ..windier, wave: max(@wave, other.wave) }
 }

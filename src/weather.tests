@@ -20,10 +20,3 @@ test "a direction goes to the nearest point of the compass" {
   expect compass_name(nearest_compass_point(348_000_000)) == "NNW"
   expect compass_name(nearest_compass_point(each(349_000_000, 360_000_000))) == "N"
 }
-
-test "the worst weather has the direction of the stronger wind" {
-  gale = SampleWeather { tenths: 400, wave: 5, from: 12 }
-  swell = SampleWeather { tenths: 60, wave: 30, from: 4 }
-  expect gale.worst(swell) == SampleWeather { tenths: 400, wave: 30, from: 12 }
-  expect swell.worst(gale) == gale.worst(swell)
-}

@@ -52,8 +52,8 @@ spec fn wind_words(level: Level) -> [u8] {
 }
 
 spec fn wave_words(level: Level) -> [u8] {
-  tenths = wave_decimeters(level) else return "unknown".bytes
-  decimal(tenths / 10) + ".".bytes + decimal(tenths % 10) + " m".bytes
+  decimeters = wave_decimeters(level) else return "unknown".bytes
+  decimal(decimeters / 10) + ".".bytes + decimal(decimeters % 10) + " m".bytes
 }
 
 pub spec fn shows_unknown(line: [u8]) -> Bool { line.ends_with("   unknown    unknown") }
