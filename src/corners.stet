@@ -46,10 +46,10 @@ pub spec fn bounds_corners(
   row: Int,
   column: Int,
 ) -> Bool {
-  bounds_point(weather, samples, point_of(coverage, hour, row, column))
-    and bounds_point(weather, samples, point_of(coverage, hour, row, column + 1))
-    and bounds_point(weather, samples, point_of(coverage, hour, row + 1, column))
-    and bounds_point(weather, samples, point_of(coverage, hour, row + 1, column + 1))
+  bounds_point(weather, samples, grid_point_at(coverage, hour, row, column))
+    and bounds_point(weather, samples, grid_point_at(coverage, hour, row, column + 1))
+    and bounds_point(weather, samples, grid_point_at(coverage, hour, row + 1, column))
+    and bounds_point(weather, samples, grid_point_at(coverage, hour, row + 1, column + 1))
 }
 
 // Whether a sample gives a wave height at one of a cell's corners, at the forecast time before or
@@ -74,36 +74,36 @@ pub spec fn has_waves_at(
   row: Int,
   column: Int,
 ) -> Bool {
-  is_height(wave_at(samples, point_of(coverage, hour, row, column)))
-    or is_height(wave_at(samples, point_of(coverage, hour, row, column + 1)))
-    or is_height(wave_at(samples, point_of(coverage, hour, row + 1, column)))
-    or is_height(wave_at(samples, point_of(coverage, hour, row + 1, column + 1)))
+  is_height(wave_at(samples, grid_point_at(coverage, hour, row, column)))
+    or is_height(wave_at(samples, grid_point_at(coverage, hour, row, column + 1)))
+    or is_height(wave_at(samples, grid_point_at(coverage, hour, row + 1, column)))
+    or is_height(wave_at(samples, grid_point_at(coverage, hour, row + 1, column + 1)))
 }
 
 pub spec fn is_height(wave: Level) -> Bool { wave_decimeters(wave) is not none }
 
-pub spec data Point { hour: Int, latitude: Int, longitude: Int }
+pub spec data GridPoint { hour: Int, latitude: Int, longitude: Int }
 
-pub spec fn point_of(coverage: Coverage, hour: Int, row: Int, column: Int) -> Point {
-  Point {
+pub spec fn grid_point_at(coverage: Coverage, hour: Int, row: Int, column: Int) -> GridPoint {
+  GridPoint {
     hour,
     latitude: coverage.latitudes.start + row * coverage.latitudes.step,
     longitude: coverage.longitudes.start + column * coverage.longitudes.step,
   }
 }
 
-pub spec fn is_at(sample: Sample, point: Point) -> Bool {
+pub spec fn is_at(sample: Sample, point: GridPoint) -> Bool {
   sample.hour == point.hour
     and sample.latitude == point.latitude
     and (sample.longitude - point.longitude).floor_mod(full_circle) == 0
 }
 
-spec fn bounds_point(weather: Weather, samples: [Sample], point: Point) -> Bool {
+spec fn bounds_point(weather: Weather, samples: [Sample], point: GridPoint) -> Bool {
   weather.wind >= wind_at(samples, point) and weather.wave >= wave_at(samples, point)
 }
 
 // The highest wind that any sample gives for a point, or unknown if none gives one.
-pub spec fn wind_at(samples: [Sample], point: Point) -> Level {
+pub spec fn wind_at(samples: [Sample], point: GridPoint) -> Level {
   claim every sample in samples {
     if is_at(sample, point) and sample.weather.rounded().wind != unknown {
       sample.weather.rounded().wind <= result < unknown
@@ -120,7 +120,7 @@ pub spec fn wind_at(samples: [Sample], point: Point) -> Level {
 }
 
 // The same for waves.
-pub spec fn wave_at(samples: [Sample], point: Point) -> Level {
+pub spec fn wave_at(samples: [Sample], point: GridPoint) -> Level {
   claim every sample in samples {
     if is_at(sample, point) and sample.weather.wave != unknown {
       sample.weather.wave <= result < unknown

@@ -1,8 +1,8 @@
 // Turns a forecast's points into cells. A cell's weather is the worst of its eight corners, so it
 // bounds whatever could be interpolated between them.
 import ./corners {
-  Point, bounds_corners, bounds_forecast, has_waves, has_waves_at, is_height, is_bounded_by_step,
-  is_at, is_on_grid, point_of, wave_at, wind_at,
+  GridPoint, bounds_corners, bounds_forecast, has_waves, has_waves_at, is_height,
+  is_bounded_by_step, is_at, is_on_grid, grid_point_at, wave_at, wind_at,
 }
 import ./coverage { Axis, Cell, Coverage, Index, full_circle }
 import ./forecast { Forecast, is_on_line, is_on_meridian, is_rising }
@@ -116,14 +116,14 @@ spec fn has_every_point(layer: Layer, coverage: Coverage) -> Bool {
     and every points in layer { points.size == coverage.longitudes.cells + 1 }
 }
 
-spec fn is_given_at(weather: Weather, samples: [Sample], point: Point) -> Bool {
+spec fn is_given_at(weather: Weather, samples: [Sample], point: GridPoint) -> Bool {
   weather.wind == wind_at(samples, point) and weather.wave == wave_at(samples, point)
 }
 
 spec fn is_layer_of(layer: Layer, samples: [Sample], coverage: Coverage, hour: Int) -> Bool {
   has_every_point(layer, coverage) and every row in 0..layer.size {
     every column in 0..layer[row].size {
-      is_given_at(layer[row][column].rounded(), samples, point_of(coverage, hour, row, column))
+      is_given_at(layer[row][column].rounded(), samples, grid_point_at(coverage, hour, row, column))
     }
   }
 }
@@ -180,7 +180,7 @@ spec fn has_taken(
     and every row in 0..after.size {
       every column in 0..after[row].size {
         after[row][column]
-          == if is_at(sample, point_of(coverage, hour, row, column)) {
+          == if is_at(sample, grid_point_at(coverage, hour, row, column)) {
             merged(before[row][column], sample.weather)
           } else {
             before[row][column]
