@@ -5,6 +5,13 @@ import ./weather { land }
 const calm = Weather { wind: 1, wave: 1, from: 0 }
 const gale = Weather { wind: 20, wave: 30, from: 12 }
 
+// A grid that's one row of these cells, for one step of time.
+pub fn row_of(cells: [Weather]) -> Grid {
+  one = Axis { start: 0, step: 1, cells: 1 }
+  coverage = Coverage { hours: one, latitudes: one, longitudes: Axis { ..one, cells: cells.size } }
+  Grid { coverage, cells: copy cells }
+}
+
 fn sampled(weather: Weather) -> SampleWeather {
   deciknots = if weather.wind == unknown { unknown_deciknots } else { 20 * u16(weather.wind) }
   SampleWeather { deciknots, wave: weather.wave, from: weather.from }

@@ -1,16 +1,13 @@
 import math { pi }
 import random
 import ./coverage { Position, degree }
+import ./sphere { at }
 
 // Ten days of the whole Earth, in cells of 2° and 3 hours, from hour 1000.
 const globe = Coverage {
   hours: Axis { start: 1000, step: 3, cells: 80 },
   latitudes: Axis { start: -90 * degree, step: 2 * degree, cells: 90 },
   longitudes: Axis { start: 0, step: 2 * degree, cells: 180 },
-}
-
-fn at(latitude: Int, longitude: Int) -> Position {
-  Position { latitude: latitude * degree, longitude: (longitude * degree).floor_mod(full_circle) }
 }
 
 fn voyage_by(waypoints: [Position], slowest: F64, fastest: F64, corridor: F64) -> Voyage {

@@ -1,4 +1,5 @@
-fn at(latitude: Int, longitude: Int) -> Position {
+// A place in whole degrees north and east.
+pub fn at(latitude: Int, longitude: Int) -> Position {
   Position { latitude: latitude * degree, longitude: (longitude * degree).floor_mod(full_circle) }
 }
 

@@ -1,18 +1,16 @@
 import random
 import ./coverage { Axis, Cell, Coverage }
-import ./grid { Grid }
+import ./grid { Grid, row_of }
 import ./weather { Weather, land, unknown }
 
 // A row of cells with these wind levels.
-fn row_of(winds: [u8]) -> Grid {
-  one = Axis { start: 0, step: 1, cells: 1 }
-  coverage = Coverage { hours: one, latitudes: one, longitudes: Axis { ..one, cells: winds.size } }
-  Grid { coverage, cells: winds.map(wind => Weather { wind, wave: 1, from: 0 }) }
+fn row_of_winds(winds: [u8]) -> Grid {
+  row_of(winds.map(wind => Weather { wind, wave: 1, from: 0 }))
 }
 
 // Returns the wind level that each cell has after some splits.
 fn winds_after(splits: Int, winds: [u8], is_reachable: [Bool]) -> List<u8> {
-  grid = row_of(winds)
+  grid = row_of_winds(winds)
   survey = Survey(grid, is_reachable)
   var splitter = Splitter(survey)
   for _ in 0..splits { expect splitter.split_next(survey) }
@@ -52,14 +50,14 @@ test "a reachable breeze is split before a hurricane that's out of reach" {
 }
 
 test "weather that's the same everywhere is never split" {
-  grid = row_of([7; 9])
+  grid = row_of_winds([7; 9])
   survey = Survey(grid, [true; 9])
   var splitter = Splitter(survey)
   expect not splitter.split_next(survey)
 }
 
 test "when no cut helps at once, the box is halved" {
-  grid = row_of([9, 1, 1, 1, 1, 1, 1, 9])
+  grid = row_of_winds([9, 1, 1, 1, 1, 1, 1, 9])
   survey = Survey(grid, [true; 8])
   var splitter = Splitter(survey)
   expect splitter.split_next(survey)

@@ -1,14 +1,12 @@
 import random
-import ./coverage { Axis, Coverage }
+import ./grid { row_of }
 
 const breeze = Weather { wind: 5, wave: 5, from: 2 }
 const gale = Weather { wind: 20, wave: 30, from: 12 }
 
 fn summary_of(cells: [Weather], is_reachable: [Bool]) -> Summary {
-  one = Axis { start: 0, step: 1, cells: 1 }
-  coverage = Coverage { hours: one, latitudes: one, longitudes: Axis { ..one, cells: cells.size } }
-  grid = Grid { coverage, cells: copy cells }
-  Survey(grid, is_reachable).summarize(coverage.extent())
+  grid = row_of(cells)
+  Survey(grid, is_reachable).summarize(grid.coverage.extent())
 }
 
 test "a box is bounded by all its cells, and takes its direction from the reachable ones" {
