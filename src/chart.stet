@@ -2,18 +2,14 @@
 must not panic
 
 import ./coverage { Cell, Coverage, Extent, Minute, Position, is_covered }
-import ./weather { Weather, unknown_weather, wave_decimeters, wind_knots }
+import ./weather { Weather, unknown_weather }
 
 pub data WeatherBox { extent: Extent, weather: Weather }
 
 pub data Chart { coverage: Coverage, boxes: List<WeatherBox> }
 
 pub fn Chart.weather_at(self, minute: Minute, position: Position) -> Weather {
-  // Outside the coverage there's no number to show.
-  claim if not is_covered(@coverage, minute, position) {
-    wind_knots(result.wind) is none and wave_decimeters(result.wave) is none
-  }
-
+  // Outside the coverage, it's all unknown.
   claim if not is_covered(@coverage, minute, position) { result == unknown_weather }
   claim if @coverage.cell_at(minute, position) is some(within) { result == @weather_in(within) }
 

@@ -1,6 +1,6 @@
 // What a forecast's samples say about a cell. This is for claims: it's slow and plain, and shares
 // no code with grid.stet, which it judges.
-import ./coverage { Axis, Cell, Coverage, full_circle, is_arc_of, is_part_of, is_stretch_of }
+import ./coverage { Axis, Cell, Coverage, full_circle, is_arc_of, is_part_of }
 import ./forecast { Forecast, is_on_line, is_on_meridian }
 import ./sample { Sample }
 import ./weather { Level, Weather, unknown, wave_decimeters }

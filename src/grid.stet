@@ -4,7 +4,7 @@ import ./corners {
   GridPoint, bounds_corners, bounds_forecast, has_waves, has_waves_at, is_height,
   is_bounded_by_step, is_at, is_on_grid, grid_point_at, wave_at, wind_at,
 }
-import ./coverage { Axis, Cell, Coverage, Index, full_circle }
+import ./coverage { Cell, Coverage, full_circle }
 import ./forecast { Forecast, is_on_line, is_on_meridian, is_rising }
 import ./layout
 import ./sample { Sample, SampleWeather, blank_weather, unknown_deciknots }

@@ -1,5 +1,5 @@
 import random
-import ./coverage { degree }
+import ./coverage { Axis, degree }
 import ./weather { land }
 
 const calm = Weather { wind: 1, wave: 1, from: 0 }
