@@ -29,14 +29,14 @@ pub data Waypoints { route: Route, times: List<Minute> }
 pub fn Waypoints.parse(file: [u8], time_column: TimeColumn) -> Waypoints {
   var sheet = match time_column {
     :ignored => Sheet(["lat", "lon"])
-    :optional => Sheet(["lat", "lon"], optional_names: ["time"])
+    :optional => Sheet(["lat", "lon"], optional_name: "time")
     :required => Sheet(["lat", "lon", "time"])
   }
 
   var positions = List<Position>(), times = List<Minute>()
   for line in file.split('\n') {
     if not sheet.add_line(line) { continue }
-    if sheet.has_column("time") {
+    if sheet.has_column(2) {
       time = sheet.minute(2)
       if times.last() is some(previous) and time <= previous {
         fail sheet.mistake("each time must be later than the one before")

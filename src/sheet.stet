@@ -14,16 +14,16 @@ pub fn BadInput.in_file(self, name: Str) -> BadInput { BadInput { problem: "{nam
 pub unique type Sheet {
   reader: csv.LineReader,
   names: List<Text>,
-  optional_names: List<Text>,
+  optional_name: Text?,
   columns: List<Size>,
   line: Int,
 }
 
-// The file has to have each of these columns once, in any order. Others are ignored. Any of the
-// optional names that it has are put after the rest, and then count as they do.
-pub fn Sheet.new(take names: List<Text>, take optional_names: List<Text> = []) -> Sheet {
+// The file has to have each of these columns once, in any order. Others are ignored. If it has the
+// optional one too, that counts as the last of the names.
+pub fn Sheet.new(take names: List<Text>, take optional_name: Text? = none) -> Sheet {
   options = csv.Options { header_rules: csv.HeaderRules { duplicate_names: :first } }
-  Sheet { reader: csv.named_line_reader_with(options), names, optional_names, columns: [], line: 0 }
+  Sheet { reader: csv.named_line_reader_with(options), names, optional_name, columns: [], line: 0 }
 }
 
 // Returns true if the line was a row, whose cells can then be read.
@@ -42,7 +42,7 @@ pub fn Sheet.add_line(edit self, line: [u8]) -> Bool {
 
 fn Sheet.find_columns(edit self) {
   headings = @reader.names.map(heading => heading.trim())
-  @names.append(@optional_names.filter(name => headings.has(name)))
+  if @optional_name is some(name) and headings.has(name) { @names.push(name) }
   for name in @names {
     column = headings.find(name) else fail BadInput { problem: "there's no column named {name}" }
     if headings[column + 1..].has(name) {
@@ -53,11 +53,11 @@ fn Sheet.find_columns(edit self) {
   }
 }
 
-// Whether a column is being read. For an optional one, that's only known from the first row on.
-pub fn Sheet.has_column(self, name: Str) -> Bool { @names.has(name) }
-
 // Here and below, `column` is a position in the names that were given to `new`.
 pub fn Sheet.cell(self, column: Size) -> [u8] { @reader.row[@columns[column]].trim() }
+
+// This is only false for an optional column that the file lacks.
+pub fn Sheet.has_column(self, column: Size) -> Bool { column < @columns.size }
 
 pub fn Sheet.is_missing(self, column: Size) -> Bool {
   cell = @cell(column)
