@@ -4,37 +4,29 @@
 1. The wind and waves that the ship is shown are never lower than the forecast, anywhere in a box.
 2. A message is never larger than its byte limit. As text, its padding and line feeds count too.
 3. A place or a time that the message or the forecast doesn't cover is shown as unknown, never as
-   calm.
+   calm. So is a place that the ship only reaches outside the message's period.
 4. A message that was damaged or cut short on the way is refused, and no message crashes the ship's
    half.
 5. Every place where the ship could be, on any of its routes, at any hour and at any speed in the
    range, counts as reachable.
 6. Detail goes to where the ship could be strictly before anywhere else. Storms are a weight: of two
-   like boxes, the stormy one is split first. With limits, false alarms are a weight too.
+   like boxes, the stormy one is split first. With limits, false alarms are a weight too, and there
+   are never more of them than without limits, at the same byte limit.
 7. A message's bytes never change their meaning unless the format's name changes too, so a ship with
    an older program refuses a message that it would misread.
-8. `show` has a line for all the weather that a track passes through, however briefly.
+8. No weather that a track passes through is missed, however briefly it's met. `show` has a line for
+   it, and if it's over a limit or unknown, `compare` never calls the track clear.
 9. Along each route that was packed, at any time and any byte limit, the ship is never shown a wave
    height in a cell where the forecast has none.
 10. A forecast file that's cut in the middle of a line is never packed.
-11. A track that meets weather that's over a limit or unknown, however briefly, is never called
-    clear.
-12. At the same byte limit, packing with limits never gives more false alarms than packing without.
-13. Reordering or repeating routes doesn't change the message.
-14. Any Base64 tool turns a text message into one that a ship's older program can read.
-15. A text message prints just what it would if it were first converted by hand.
-16. A file that's a whole binary message is read as one, even if it could be Base64 too.
-17. A track's verdict never depends on the other tracks that it's compared with.
-18. `show` never prints known weather for a place that the ship only reaches outside the message's
-    period.
-19. Reordering a forecast's rows or files never changes the message.
+11. The message is the same in any order of a forecast's rows, its files or the routes, and if a
+    route is repeated.
+12. A text message prints just what it would if it were first converted by hand, and any Base64 tool
+    turns it into one that a ship's older program can read. But a file that's a whole binary message
+    is read as one, even if it could be Base64 too.
+13. A track's verdict never depends on the other tracks that it's compared with.
 
 ## Other rules
-- Forecasts are CSV. GRIB and NetCDF aren't read, though their tools can export it.
-- `land` has to be written out. A blank wave height is a hole in the forecast, even on land.
-- "The forecast anywhere in a box" is anything that interpolation could give. So a cell is bounded
-  by its eight corners, four at the forecast time before it and four at the one after. It's unknown
-  if any of those is missing.
 - The speeds are made good along the route. The ship could be anywhere within the corridor of the
   stretch between the slowest and the fastest run, if the fastest could get there from the start.
 - A ship that arrives early waits at the last waypoint until the slowest would arrive. With
@@ -42,16 +34,13 @@
 - For a ship that's under way, the route starts at its last known position, and `--depart` is the
   time of that position.
 - A message covers the smallest block of latitude, longitude and time that has every reachable cell
-  of the forecast. A route whose voyage is wholly outside the forecast is refused, and the first
-  such route is named.
+  of the forecast. If several routes are wholly outside the forecast, the refusal names the first.
 - A cell that's all land isn't reachable unless a route passes through it, even inside the
   corridor. The waves of a box that's all land are shown as unknown.
 - The route passes through any cell that it comes within a second of arc of, so a route along an
   edge passes through the cells on both sides. All of the route counts, even where the ship can't
   get during the message's period.
-- A cell on the route that's all land at only some times has unknown waves at just those times. One
-  that has sea at any corner has that sea's waves.
-- One unknown cell makes its whole box unknown, for wind or for waves.
+- A cell on the route that's all land at only some times has unknown waves at just those times.
 - Bytes that are left once the reachable cells are exact go to the other cells. A message stops
   short of its limit when every cell is exact.
 - A box is judged by the total that it overstates, so a large box of fair weather can be split
@@ -62,23 +51,19 @@
   storms are uncovered before hidden fair weather, but a hole can't take all the bytes.
 - A box's direction is where the wind blows from. It's one of 16 compass points, and fits the box's
   reachable cells if it has any. A wind of 0 kt is shown with no direction.
-- Forecast times are on the hour, from 1970 on, and may be unevenly spaced. Between two that are
-  more than `--max-gap` hours apart (6 by default), the weather is unknown.
-- A step that may hide a missing time is still bridged. The warning about it changes neither the
-  message nor the exit code. The later, shorter step that gives it away may be anywhere in the
-  forecast, even after the message's period.
+- Forecast times are on the hour, from 1970 on, and may be unevenly spaced.
+- The later, shorter step that makes a step suspect may be anywhere in the forecast, even after the
+  message's period.
 - Where several rows give the same point and time, the highest number counts, and a blank adds
   nothing. So wind and waves can come from different files, if they're on the same grid and times.
   Each file still needs all six columns.
-- Files are UTF-8 with strict CSV quoting, even in ignored columns, and a cell can't span lines. A
-  line break is LF or CR LF, and CR alone isn't one.
-- A forecast file that's cut just after a line break can't be told from a whole one. What it lacks
-  is treated as any missing point or time is.
+- Files are UTF-8 with strict CSV quoting, even in ignored columns, and a value can't span lines. A
+  line break is LF or CR LF, and CR alone isn't one. A file may begin with a byte-order mark, and a
+  forecast may have that mark and its CRs twice.
 - Wind above 300 knots, waves above 40 m and negative values are refused, since they're likely to be
   codes for missing data. A wind speed needs a direction.
 - Positions are rounded to a second of arc. A forecast whose rows fill less than about a hundredth
-  of their grid is refused as unevenly spaced. So a grid of 1/12° needs four decimals. With fewer,
-  it's refused or it's all unknown.
+  of their grid is refused as unevenly spaced.
 - A grid whose step doesn't divide 360° isn't joined up, so the strip between its last longitude and
   its first is unknown.
 - `boxes` prints hundredths of a degree. On a grid of 1/8° or 1/12°, an edge can be printed 0.3
@@ -103,4 +88,4 @@
 - The minute that starts as a message's period ends counts as unknown, but a ship that arrives at
   that instant can be clear.
 - `pack` won't save over one of its inputs, and leaves an earlier message alone if it fails.
-- With `--text`, the sizes in the summary and in "--max-bytes is too small" are those of the text.
+- With `--text`, the size in "--max-bytes is too small" is that of the text.
